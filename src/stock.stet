@@ -1,11 +1,8 @@
 // The herring that are really in the sea, counted fish by fish in a ledger for each year class.
-import ./biology { Percent, Tonnes, adult_age, grams_per_tonne, max_age, max_harvest, traits }
+import ./biology { Severity, Tonnes, adult_age, grams_per_tonne, max_age, max_harvest, traits }
 
 // A trillion is far more than any year can hatch.
 pub type Fish = Int where 0 <= it <= 1_000_000_000_000
-
-// A winter's natural deaths, as a percentage of an ordinary winter's.
-pub type Severity = Int where 0 <= it <= 200
 
 // The fish that hatched in one year.
 pub type YearClass {

@@ -1,0 +1,48 @@
+// A sea is all the weather and luck of a game, and is known by its number.
+//
+// Each year's luck is drawn whole from a generator of its own, including the luck of research that
+// the player may never buy. So no choice can shift what a later draw gives.
+import random
+import ./biology { Severity, Spawning }
+import ./weather { Weather }
+
+pub const max_sea = 999_999
+
+pub type Sea = Int where 1 <= it <= max_sea
+
+// Crowns for a tonne of herring.
+pub type Price = Int where 170 <= it <= 230
+
+pub data Luck {
+  weather: Weather,
+  price: Price,
+  // How far each of these strays from what's expected, in standard deviations.
+  trawl_survey: F64,
+  sonar_survey: F64,
+  catch_rate: F64,
+  // Picks which of the year's landed fish are put aside to have their ages read.
+  sample_seed: u64,
+  spawning: Spawning,
+  // For the winter that ends the year.
+  severity: Severity,
+}
+
+pub fn luck_of(sea: Sea, year: Int) -> Luck uses nothing {
+  var rng = random.stream(sea, year)
+  Luck {
+    weather: weather_for(rng.below(4)),
+    price: rng.between(170, 230),
+    trawl_survey: rng.normal(),
+    sonar_survey: rng.normal(),
+    catch_rate: rng.normal(),
+    sample_seed: rng.next(),
+    spawning: biology.draw_spawning(edit rng, year),
+    severity: biology.draw_severity(edit rng),
+  }
+}
+
+table weather_for(roll: Int) -> Weather {
+  0    => :calm
+  1    => :stormy
+  else => :windy
+}

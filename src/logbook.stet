@@ -1,0 +1,37 @@
+// The evidence: everything that has been measured or reported, and nothing else. The player can
+// read all of it, and it's all that the scientist is given.
+import ./biology { Tonnes, max_age }
+import ./sea { Price }
+import ./town { Boats }
+import ./weather { Weather }
+
+pub const sample_size = 60
+
+// An echo can't tell a herring from a sprat, so a survey expects to find this much in an empty sea.
+pub const false_echo_tonnes = 1000
+
+// How many fish of each age were in a sample, starting with the one-year-olds.
+pub type Ages = [Size; max_age]
+
+// What's known before a year's quota is set. Both surveys are of the adult stock.
+pub data Spring {
+  year: Int,
+  weather: Weather,
+  price: Price,
+  trawl_survey: Tonnes,
+  sonar_survey: Tonnes? = none,
+  // These are of fish that were landed the year before.
+  ages: Ages? = none,
+}
+
+// `boats` are those that stayed after it.
+pub data Season { quota: Tonnes, landed: Tonnes, tonnes_a_day: Int, boats: Boats }
+
+pub data Year { spring: Spring, season: Season }
+
+pub data Logbook { past: List<Year>, spring: Spring }
+
+// Every spring so far, including this one.
+pub fn Logbook.springs(self) -> List<Spring> { @past.map(year => year.spring) + [@spring] }
+
+pub fn Logbook.last_season(self) -> Season? { @past.last()?.season }

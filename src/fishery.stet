@@ -12,10 +12,25 @@ import ./world { Quota, World }
 // What the player's predecessor allowed, in each year from the logbook's first.
 const inherited_quotas = [70_000, 75_000, 80_000, 85_000]
 
+// Crowns that the ministry adds to the research budget each spring. What isn't spent is kept.
+pub const yearly_grant = 50_000
+
+const first_budget = 150_000
+
+pub table Research | cost: Size {
+  sonar_survey     | 80_000
+  age_reading      | 30_000
+}
+
+pub type Refusal = term_is_over | already_done | nothing_was_landed | too_costly
+
 pub type Fishery {
   pub readonly sea: Sea,
   pub readonly logbook: Logbook,
+  pub readonly budget: Size = 0,
   world: World,
+  // Fish from last season's landings, which wait in the freezer until someone pays to read them.
+  unread_ages: Ages? = none,
   // The true adult stock in each spring that's in the logbook's past.
   past_adults: List<Tonnes> = [],
 }
@@ -38,6 +53,7 @@ pub fn Fishery.new(sea: Sea) -> Fishery {
   logbook = Logbook { past: [], spring: open_spring(world, sea, calendar.first_logged) }
   var fishery = Fishery { sea, logbook, world }
   for quota in inherited_quotas { fishery.advance(quota) }
+  fishery.budget = first_budget
   fishery
 }
 
@@ -71,7 +87,8 @@ pub fn Fishery.advance(edit self, quota: Quota) {
     and season.boats == @world.town.boats
 
   year = @year()
-  outcome = @world.after_year(year, luck_of(@sea, year), quota)
+  luck = luck_of(@sea, year)
+  outcome = @world.after_year(year, luck, quota)
   season = Season {
     quota,
     landed: outcome.landed.tonnes,
@@ -81,8 +98,54 @@ pub fn Fishery.advance(edit self, quota: Quota) {
 
   @past_adults.push(@world.stock.adult_tonnes())
   @world = outcome.world
+  @unread_ages = sampling.ages(outcome.landed, luck.sample_seed)
+  @budget += yearly_grant
   @logbook.past.push(Year { spring: @logbook.spring, season })
   @logbook.spring = open_spring(@world, @sea, year + 1)
+}
+
+pub fn Fishery.has_done(self, research: Research) -> Bool {
+  match research {
+    :sonar_survey => @logbook.spring.sonar_survey is not none
+    :age_reading => @logbook.spring.ages is not none
+  }
+}
+
+// Why this research can't be bought now, or none if it can.
+pub fn Fishery.refusal(self, research: Research) -> Refusal? {
+  if @is_over() { return :term_is_over }
+  if @has_done(research) { return :already_done }
+  if research is :age_reading and @unread_ages is none { return :nothing_was_landed }
+  if research.cost > @budget { :too_costly } else { none }
+}
+
+// Pays for the research, and enters what it finds in this spring's page of the logbook.
+pub fn Fishery.buy(edit self, research: Research) {
+  claim succeeds == ((old self).refusal(research) is none)
+  claim if fails { identical(self, old self) }
+
+  // The player gets something new for each payment, and the money was there.
+  claim if succeeds {
+    not (old self).has_done(research)
+      and @has_done(research)
+      and 0 <= @budget == old @budget - research.cost
+  }
+
+  // Looking at the sea doesn't change it, or what's to come.
+  claim identical(@world, old @world) and @sea == old @sea and @year() == old @year()
+  claim @logbook.past == old @logbook.past
+
+  if @refusal(research) is some(reason) { fail reason }
+  @budget -= research.cost
+  match research {
+    :sonar_survey => {
+      luck = luck_of(@sea, @year())
+      adults = @world.stock.adult_tonnes()
+      @logbook.spring.sonar_survey =
+        sampling.survey(adults, luck.weather.sonar_error, luck.sonar_survey)
+    }
+    :age_reading => @logbook.spring.ages = @unread_ages
+  }
 }
 
 // What was really in the sea. `adults` has a figure for each of the logbook's springs.

@@ -59,3 +59,58 @@ test "the truth that's revealed is what was in the sea each spring" (sea: Sea, q
 
   expect fishery.truth() is some(truth) and truth.adults[4..] == seen
 }
+
+test "a sonar survey is paid for once, and goes in this spring's page" {
+  var fishery = Fishery.new(1)
+  fishery.buy(:sonar_survey)
+  expect fishery.budget == 70_000 and fishery.logbook.spring.sonar_survey is not none
+  expect fishery.buy(:sonar_survey) fails :already_done
+  fishery.advance(50_000)
+  expect fishery.budget == 120_000 and fishery.logbook.spring.sonar_survey is none
+}
+
+test "research is refused when the budget runs out" {
+  var fishery = Fishery.new(1)
+  for _ in 0..3 {
+    fishery.buy(:sonar_survey)
+    fishery.advance(50_000)
+  }
+
+  expect fishery.budget == 60_000
+  expect fishery.buy(:sonar_survey) fails :too_costly
+}
+
+test "ages can be read only if fish were landed last season" {
+  var fished = after_quotas(1, [1000]), closed = after_quotas(1, [0])
+  fished.buy(:age_reading)
+  expect fished.logbook.spring.ages is some(ages) and ages.sum() == 60
+  expect closed.buy(:age_reading) fails :nothing_was_landed
+}
+
+test "nothing can be bought once the term is over" {
+  var fishery = after_fixed_quota(1, 30_000)
+  expect fishery.buy(each(Research.all)) fails :term_is_over
+}
+
+test "buying research changes neither the fish nor any other reading" (
+  sea: Sea,
+  years: List<(Quota, Research)>,
+) {
+  var curious = Fishery.new(sea), blind = Fishery.new(sea)
+  for (quota, research) in years {
+    if blind.is_over() { break }
+
+    // Whatever was bought before, the same research would find the same thing now.
+    var late_buyer = copy blind
+    if curious.refusal(research) is none {
+      curious.buy(research)
+      late_buyer.buy(research)
+      expect curious.logbook.spring == late_buyer.logbook.spring
+    }
+
+    curious.advance(quota)
+    blind.advance(quota)
+    expect curious.world.stock.classes == blind.world.stock.classes
+    expect curious.logbook.spring == blind.logbook.spring
+  }
+}

@@ -39,10 +39,10 @@ pub const max_harvest: Percent = 70
 pub fn draw_severity(edit rng: Rng) -> Severity { rng.between(60, 140) }
 
 // With this many spawners, the stock leaves half as many young as it could.
-const half_strength_tonnes = 60_000.0
+const half_strength_tonnes = 70_000.0
 
 // What a large stock hatches in a middling year.
-const full_strength_young = 550_000_000.0
+const full_strength_young = 460_000_000.0
 
 pub const bumper_factor = 6
 
@@ -75,5 +75,5 @@ pub fn draw_spawning(edit rng: Rng, year: Int) -> Spawning {
 }
 
 expect spawning_strength(0.0) == 0.0
-expect spawning_strength(60_000.0) == 0.5
-expect spawning_strength(300_000.0) > 0.95
+expect spawning_strength(70_000.0) == 0.5
+expect spawning_strength(350_000.0) > 0.95

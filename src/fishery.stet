@@ -84,7 +84,7 @@ pub fn Fishery.advance(edit self, quota: Quota) {
   claim @logbook.last_season() is some(season)
     and season.quota == quota
     and season.landed == expected.landed.tonnes
-    and season.boats == @world.town.boats
+    and season.boats_lost == old @world.town.boats - @world.town.boats
 
   year = @year()
   luck = luck_of(@sea, year)
@@ -93,7 +93,8 @@ pub fn Fishery.advance(edit self, quota: Quota) {
     quota,
     landed: outcome.landed.tonnes,
     tonnes_a_day: outcome.tonnes_a_day,
-    boats: outcome.world.town.boats,
+    boats: @world.town.boats,
+    boats_lost: @world.town.boats - outcome.world.town.boats,
   }
 
   @past_adults.push(@world.stock.adult_tonnes())

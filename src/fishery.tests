@@ -30,7 +30,7 @@ test "the term ends early if the town dies" {
   expect fishery.is_over()
 
   // Savings pay for the first closed season.
-  expect fishery.logbook.past[4..].map(year => year.season.boats) == [40, 26, 17, 11]
+  expect fishery.logbook.past[4..].map(year => year.season.boats_lost) == [0, 14, 9, 6]
 }
 
 test "different policies meet the same weather and prices" (sea: Sea, a: Quota, b: Quota) {

@@ -24,10 +24,21 @@ pub data Spring {
   ages: Ages? = none,
 }
 
-// `boats` are those that stayed after it.
-pub data Season { quota: Tonnes, landed: Tonnes, tonnes_a_day: Int, boats: Boats }
+// `boats` fished the season, and `boats_lost` of them left after it.
+pub data Season {
+  quota: Tonnes,
+  landed: Tonnes,
+  tonnes_a_day: Int,
+  boats: Boats,
+  boats_lost: Boats,
+}
 
 pub data Year { spring: Spring, season: Season }
+
+// What the fleet had the right and the time to land. It lands less only if the fish run out.
+pub fn Year.attempted(self) -> Int {
+  min(@season.quota, @season.boats * @spring.weather.fishing_days * @season.tonnes_a_day)
+}
 
 pub data Logbook { past: List<Year>, spring: Spring }
 

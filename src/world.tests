@@ -40,8 +40,8 @@ test "storms keep the fleet from a quota that it lands in calm weather" {
 }
 
 test "only the adults that escape the fleet spawn" {
-  expect young_after(world_of(120_000), 0) == 400_000_000
-  expect young_after(world_of(120_000), 60_000) == 250_000_000
+  expect young_after(world_of(140_000), 0) == 400_000_000
+  expect young_after(world_of(140_000), 70_000) == 250_000_000
 }
 
 test "a sea with no adults has no young" { expect young_after(world_of(0), 0) == 0 }

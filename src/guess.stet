@@ -1,0 +1,112 @@
+// One of the scientist's guesses at what's in the sea. It lives by the handbook's rules, with
+// made-up luck, and is judged by how well it explains the logbook.
+import random { Rng }
+import ./biology { adult_age, grams_per_tonne, max_age, max_harvest, spawning_strength, traits }
+import ./calendar
+import ./logbook { Ages, Spring, Year, false_echo_tonnes }
+
+// A number of fish for each age, starting with the one-year-olds.
+type ByAge = [F64; max_age]
+
+// A guess can't hit the landings to the tonne, so it's allowed about this error in the logarithm.
+const landings_error = 0.1
+
+// Every age gets at least this share of a sample, so that one stray fish can't rule out every
+// guess.
+const stray_share = 0.002
+
+// Few guesses match a whole sample of ages. At full weight too few survive one, and the 90% range
+// holds the truth only about 75% of the time. These three are tuned to keep that range honest.
+const ages_weight = 0.5
+const stock_blur = 0.07
+const class_blur = 0.12
+
+pub type Guess { fish: ByAge = [0.0; max_age], last_catch: ByAge = [0.0; max_age] }
+
+// A stock as it might have been when the logbook opened.
+pub fn Guess.new(edit rng: Rng) -> Guess {
+  var guess = Guess {}
+  for year in calendar.first_hatch..calendar.first_logged {
+    guess.pass_winter(edit rng, biology.draw_spawning(edit rng, year).young)
+  }
+
+  guess
+}
+
+pub fn Guess.adult_tonnes(self) -> F64 { tonnes(@fish, from_age: adult_age) }
+
+fn tonnes(fish: ByAge, from_age: Int = 1) -> F64 {
+  var grams = 0.0
+  for age in from_age..=max_age { grams += fish[age - 1] * F64(traits(age).grams) }
+  grams / F64(grams_per_tonne)
+}
+
+// Takes the guess through a year's fishing, spawning and winter.
+pub fn Guess.live_through(edit self, year: Year, edit rng: Rng) {
+  @fish_for(F64(year.attempted()))
+  spawning = biology.draw_spawning(edit rng, year.spring.year)
+  @pass_winter(edit rng, spawning.young * spawning_strength(@adult_tonnes()))
+}
+
+fn Guess.fish_for(edit self, wanted_tonnes: F64) {
+  var nettable = copy @fish
+  for at, edit count in nettable { count *= F64(traits(at + 1).netted) / 100.0 }
+  most = F64(max_harvest) / 100.0
+  available = tonnes(nettable)
+  share = if wanted_tonnes < most * available { wanted_tonnes / available } else { most }
+  for at, count in nettable {
+    @last_catch[at] = count * share
+    @fish[at] -= count * share
+  }
+}
+
+fn Guess.pass_winter(edit self, edit rng: Rng, young: F64) {
+  severity = F64(biology.draw_severity(edit rng)) / 100.0
+  for age in reverse 1..max_age {
+    @fish[age] = @fish[age - 1] * (1.0 - severity * F64(traits(age).deaths) / 100.0)
+  }
+
+  @fish[0] = young
+}
+
+// Nudges the whole stock and each year class, so that copies of one guess drift apart.
+pub fn Guess.blur(edit self, edit rng: Rng) {
+  whole = nudge(edit rng, stock_blur)
+  for edit count in @fish { count *= whole * nudge(edit rng, class_blur) }
+}
+
+fn nudge(edit rng: Rng, fraction: F64) -> F64 { 1.0 + fraction * (2.0 * rng.float() - 1.0) }
+
+// How well the guess explains a spring's findings, as the logarithm of their likelihood.
+pub fn Guess.fit_to_spring(self, spring: Spring) -> F64 {
+  expected = @adult_tonnes() + F64(false_echo_tonnes)
+  var fit = fit_to_reading(F64(spring.trawl_survey), expected, spring.weather.trawl_error)
+  if spring.sonar_survey is some(reading) {
+    fit += fit_to_reading(F64(reading), expected, spring.weather.sonar_error)
+  }
+
+  if spring.ages is some(ages) { fit += ages_weight * @fit_to_ages(ages) }
+  fit
+}
+
+// The same for the landings of the year that it has just lived through. The extra tonne keeps a
+// closed season from dividing by zero.
+pub fn Guess.fit_to_landings(self, landed: Int) -> F64 {
+  fit_to_reading(F64(landed) + 1.0, tonnes(@last_catch) + 1.0, landings_error)
+}
+
+fn fit_to_reading(reading: F64, expected: F64, error: F64) -> F64 {
+  -0.5 * ((reading / expected).ln() / error).powi(2)
+}
+
+fn Guess.fit_to_ages(self, ages: Ages) -> F64 {
+  var total = 1.0, fit = 0.0
+  for count in @last_catch { total += count }
+  for at, seen in ages {
+    if seen > 0 {
+      fit += F64(seen) * (@last_catch[at] / total + stray_share).ln()
+    }
+  }
+
+  fit
+}

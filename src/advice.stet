@@ -1,0 +1,33 @@
+// What the scientist and the skippers each want the quota to be.
+import ./logbook { Season }
+import ./scientist { Estimate }
+import ./world { Quota, max_quota }
+
+// Below this many tonnes of adults, spawning falls off fast.
+pub const danger_tonnes = 100_000
+
+// Quotas are set in whole thousands of tonnes.
+pub const quota_step = 1000
+
+// The skippers never ask for less than this for each boat.
+const busy_boat_tonnes = 2000
+
+// A fifth of the best estimate, but less if the low estimate would then end up in danger. So a
+// narrower range earns a larger quota. The town isn't the scientist's concern.
+pub fn scientists_quota(estimate: Estimate) -> Quota {
+  claim result == 0 or is_safe(estimate, result)
+  claim result == max_quota or not is_safe(estimate, result + quota_step)
+
+  tonnes = min(estimate.best / 5, max(estimate.low - danger_tonnes, 0))
+  min(tonnes / quota_step * quota_step, max_quota)
+}
+
+spec fn is_safe(estimate: Estimate, quota: Int) -> Bool {
+  quota * 5 <= estimate.best and estimate.low - quota >= danger_tonnes
+}
+
+// The skippers want a tenth more than they last landed, and always enough to keep busy.
+pub fn skippers_quota(last: Season) -> Quota {
+  tonnes = max(last.landed + last.landed / 10, (last.boats - last.boats_lost) * busy_boat_tonnes)
+  min(tonnes.round_up(quota_step), max_quota)
+}

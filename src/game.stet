@@ -1,0 +1,55 @@
+// The manager's desk: a fishery, what the scientist makes of it, and the quota that's being
+// weighed.
+import ./advice
+import ./fishery { Fishery, Research }
+import ./logbook { Season }
+import ./scientist { Estimate }
+import ./sea { Sea }
+import ./world { Quota, max_quota }
+
+pub type Game {
+  pub readonly fishery: Fishery,
+  // One for each of the logbook's springs.
+  pub readonly estimates: List<Estimate>,
+  pub quota: Quota,
+}
+  // The estimates come from the logbook alone, and are never behind it.
+  claim @estimates == scientist.estimates(@fishery.logbook)
+
+// The quota starts where the player's predecessor left it.
+pub fn Game.new(sea: Sea) -> Game {
+  fishery = Fishery.new(sea)
+  Game {
+    fishery,
+    estimates: scientist.estimates(fishery.logbook),
+    quota: last_season_of(fishery).quota,
+  }
+}
+
+fn last_season_of(fishery: Fishery) -> Season {
+  fishery.logbook.last_season() else panic("the player inherits some seasons")
+}
+
+pub fn Game.last_season(self) -> Season { last_season_of(@fishery) }
+
+pub fn Game.estimate(self) -> Estimate { @estimates[@estimates.size - 1] }
+
+pub fn Game.scientists_quota(self) -> Quota { advice.scientists_quota(@estimate()) }
+
+pub fn Game.skippers_quota(self) -> Quota { advice.skippers_quota(@last_season()) }
+
+// The quota stops at either end of its range.
+pub fn Game.adjust_quota(edit self, tonnes: i32) { @quota = (@quota + tonnes).clamp(0, max_quota) }
+
+pub fn Game.buy(edit self, research: Research) {
+  @fishery.buy(research)
+  @estimates = scientist.estimates(@fishery.logbook)
+}
+
+pub fn Game.advance(edit self) {
+  claim @fishery.logbook.last_season() is some(season)
+    and season.landed <= season.quota == old @quota
+
+  @fishery.advance(@quota)
+  @estimates = scientist.estimates(@fishery.logbook)
+}

@@ -1,0 +1,14 @@
+// How amounts are written on the screen.
+
+// To the nearest thousand, or the nearest hundred if it's under 10,000.
+pub fn tonnes(amount: Size) -> Text {
+  step = if amount < 10_000 { 100 } else { 1000 }
+  "{((amount + step / 2) / step * step).with_commas()} t"
+}
+
+pub fn millions(amount: Int) -> Text { "{(F64(amount) / 1_000_000.0).to_fixed(1)}M" }
+
+expect tonnes(0) == "0 t"
+expect tonnes(1250) == "1,300 t"
+expect tonnes(447_499) == "447,000 t"
+expect millions(4_260_000) == "4.3M"

@@ -1,0 +1,146 @@
+// The page where a year is decided: what's known, what people say, and the quota.
+import extra/term_ui as ui
+import extra/tui { Run, Style }
+import ./advice { danger_tonnes, quota_step }
+import ./amounts { millions, tonnes }
+import ./app { App }
+import ./fishery { Fishery, Research }
+import ./game { Game }
+import ./ink
+import ./reports
+import ./town { full_fleet }
+import ./world { max_quota }
+
+pub fn show(edit app: App) {
+  ui.row(height: :fill, () => {
+    ui.spacer()
+    ui.column(width: :fixed(30), () => {
+      scientist_panel(app.game)
+      research_panel(app.game.fishery)
+      harbor_panel(app.game.fishery)
+    })
+  })
+
+  spring_reports(app.game)
+  ui.separator()
+  quota_line(app.game)
+  if app.notice.is_empty() {
+    outlook_line(app.game)
+  } else {
+    ui.label(" {app.notice}", style: ink.warning)
+  }
+
+  handle_keys(edit app)
+}
+
+fn handle_keys(edit app: App) {
+  if ui.is_pressed(:right) or ui.is_pressed(:char('+')) { app.adjust_quota(quota_step) }
+  if ui.is_pressed(:left) or ui.is_pressed(:char('-')) { app.adjust_quota(-quota_step) }
+  if ui.is_pressed(:up) { app.adjust_quota(10 * quota_step) }
+  if ui.is_pressed(:down) { app.adjust_quota(-10 * quota_step) }
+  if ui.is_pressed(:char('m')) { app.match_advice() }
+  if ui.is_pressed(:char('s')) { app.buy(:sonar_survey) }
+  if ui.is_pressed(:char('a')) { app.buy(:age_reading) }
+  if ui.is_pressed(:enter) { app.advance() }
+}
+
+fn fact(name: Str, value: Str, style: Style = ink.plain) {
+  ui.row(() => {
+    ui.label(name)
+    ui.label(value, style: style, align: :right, width: :fill)
+  })
+}
+
+fn scientist_panel(game: Game) {
+  estimate = game.estimate()
+  ui.panel("Scientist", padding: (1, 0), () => {
+    fact("Adult stock", tonnes(estimate.best), ink.estimate)
+    doubt = if estimate.low < danger_tonnes { ink.bad } else { ink.plain }
+    fact("90%", "{tonnes(estimate.low).trim_suffix(" t")}–{tonnes(estimate.high)}", doubt)
+    fact("Advised quota", tonnes(game.scientists_quota()), ink.strong)
+  })
+}
+
+fn research_panel(fishery: Fishery) {
+  ui.panel("Research", padding: (1, 0), () => {
+    fact("Budget", "{fishery.budget.with_commas()} kr")
+    offer(fishery, "Sonar survey", :sonar_survey)
+    offer(fishery, "Age reading", :age_reading)
+  })
+}
+
+fn offer(fishery: Fishery, name: Str, research: Research) {
+  price = "{research.cost.with_commas()} kr"
+  match fishery.refusal(research) {
+    none => fact(name, price)
+    some(:already_done) => fact(name, "done", ink.good)
+    some(:nothing_was_landed) => fact(name, "no fish", ink.faint)
+    some(:too_costly | :term_is_over) => fact(name, price, ink.faint)
+  }
+}
+
+fn harbor_panel(fishery: Fishery) {
+  town = fishery.town()
+  ui.panel("Harbor", height: :fill, padding: (1, 0), () => {
+    fact(
+      "Boats",
+      "{town.boats} of {full_fleet}",
+      if town.boats < full_fleet { ink.warning } else { ink.plain },
+    )
+    fact("Savings", "{millions(town.savings)} kr")
+    fact("Price", "{fishery.logbook.spring.price} kr/t")
+  })
+}
+
+fn spring_reports(game: Game) {
+  logbook = game.fishery.logbook
+  report("Skippers", "“{reports.from_skippers(logbook)}”")
+  report("Survey", reports.from_survey_boat(logbook))
+  report(
+    "Lab",
+    reports.from_laboratory(logbook.spring),
+    if logbook.spring.ages is none { ink.faint } else { ink.plain },
+  )
+  last = game.last_season()
+  report("Town", reports.from_harbor(last), if last.boats_lost > 0 { ink.bad } else { ink.plain })
+}
+
+fn report(source: Str, words: Str, style: Style = ink.plain) {
+  ui.styled_text([
+    Run { text: " {source.pad_end(9)}", style: ink.strong },
+    Run { text: words, style },
+  ])
+}
+
+fn quota_line(game: Game) {
+  ui.row(gap: 2, padding: (1, 0), () => {
+    ui.label("Quota {"{game.quota.with_commas()} t".pad_start(9)}", style: ink.key)
+    ui.progress_bar(game.quota, max_quota, style: ink.warning)
+    ui.label(
+      "Landed {tonnes(game.last_season().landed)}; skippers want {tonnes(game.skippers_quota())}",
+      style: ink.faint,
+    )
+  })
+}
+
+// What the quota would do to the town, which the player can know. What it does to the fish, they
+// can't.
+fn outlook_line(game: Game) {
+  town = game.fishery.town()
+  price = game.fishery.logbook.spring.price
+  profit = town.profit(game.quota, price)
+  after = town.after_season(game.quota, price)
+  loses = "the fleet loses {millions(-profit)} kr"
+  lost = town.boats - after.boats
+  (words, style) = if profit >= 0 {
+    ("the fleet clears {millions(profit)} kr", ink.good)
+  } else if lost == 0 {
+    ("{loses}, out of its savings", ink.warning)
+  } else if after.is_alive() {
+    ("{loses} and {lost.with_noun("boat", "boats")}, for good", ink.bad)
+  } else {
+    ("{loses}, and the town dies", ink.bad)
+  }
+
+  ui.label(" If it's all landed, {words}.", style: style)
+}

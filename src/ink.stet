@@ -1,0 +1,11 @@
+// The styles that mean the same thing on every page.
+import extra/tui { Style }
+
+pub const plain = Style {}
+pub const strong = Style { bold: true }
+pub const faint = Style { dim: true }
+pub const good = Style { color: :green }
+pub const warning = Style { color: :yellow }
+pub const bad = Style { color: :red, bold: true }
+pub const estimate = Style { color: :cyan, bold: true }
+pub const key = Style { color: :yellow, bold: true }

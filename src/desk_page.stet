@@ -1,9 +1,11 @@
 // The page where a year is decided: what's known, what people say, and the quota.
 import extra/term_ui as ui
-import extra/tui { Run, Style }
+import extra/tui { Frame, Run, Style }
 import ./advice { danger_tonnes, quota_step }
 import ./amounts { millions, tonnes }
 import ./app { App }
+import ./calendar
+import ./chart { Plot, Years }
 import ./fishery { Fishery, Research }
 import ./game { Game }
 import ./ink
@@ -11,9 +13,16 @@ import ./reports
 import ./town { full_fleet }
 import ./world { max_quota }
 
+// The chart spans at least this many years, and grows with the logbook.
+const min_years = 12
+
 pub fn show(edit app: App) {
   ui.row(height: :fill, () => {
-    ui.spacer()
+    ui.panel("Adult herring, in thousands of tonnes", width: :fill, () => {
+      ui.canvas((edit frame) => draw_history(edit frame, app.game))
+      legend()
+    })
+
     ui.column(width: :fixed(30), () => {
       scientist_panel(app.game)
       research_panel(app.game.fishery)
@@ -42,6 +51,48 @@ fn handle_keys(edit app: App) {
   if ui.is_pressed(:char('s')) { app.buy(:sonar_survey) }
   if ui.is_pressed(:char('a')) { app.buy(:age_reading) }
   if ui.is_pressed(:enter) { app.advance() }
+}
+
+// The estimates and surveys, above bars for each season's landings and catch rate.
+fn draw_history(edit frame: Frame, game: Game) {
+  logbook = game.fishery.logbook
+  years = Years { first: calendar.first_logged, count: max(game.estimates.size + 1, min_years) }
+  bar_rows = max(frame.rows / 8, 1)
+  plot_rows = frame.rows - 1 - 2 * bar_rows
+  bests = game.estimates.map(estimate => Int(estimate.best))
+  highs = game.estimates.map(estimate => Int(estimate.high))
+
+  // Old ranges may run off the top, which leaves more rows for the years that matter now.
+  plot = Plot.new(years, plot_rows, max(bests.max() else 0, game.estimate().high))
+  plot.draw_scale(edit frame)
+  plot.draw_level(edit frame, danger_tonnes, ink.danger)
+  plot.draw_band(edit frame, game.estimates.map(estimate => Int(estimate.low)), highs, ink.doubt)
+  plot.draw_line(edit frame, bests, ink.estimate)
+  for at, spring in logbook.springs() {
+    plot.draw_mark(edit frame, at, spring.trawl_survey, "×", ink.trawl)
+    if spring.sonar_survey is some(reading) {
+      plot.draw_mark(edit frame, at, reading, "◆", ink.sonar)
+    }
+  }
+
+  years.draw_axis(edit frame, plot_rows)
+  landings = logbook.past.map(year => Int(year.season.landed))
+  years.draw_bars(edit frame, "catch", landings, plot_rows + bar_rows, bar_rows, ink.warning)
+  rates = logbook.past.map(year => year.season.tonnes_a_day)
+  years.draw_bars(edit frame, "t/day", rates, frame.rows - 1, bar_rows, ink.good)
+}
+
+fn legend() {
+  ui.styled_text(
+    [
+      Run { text: " ⠶ estimate", style: ink.estimate },
+      Run { text: " ░ 90%", style: ink.doubt },
+      Run { text: "  × trawl", style: ink.trawl },
+      Run { text: "  ◆ sonar", style: ink.sonar },
+      Run { text: "  ╌ danger", style: ink.danger },
+    ],
+    wraps: false,
+  )
 }
 
 fn fact(name: Str, value: Str, style: Style = ink.plain) {

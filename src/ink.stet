@@ -9,3 +9,7 @@ pub const warning = Style { color: :yellow }
 pub const bad = Style { color: :red, bold: true }
 pub const estimate = Style { color: :cyan, bold: true }
 pub const key = Style { color: :yellow, bold: true }
+pub const doubt = Style { color: :blue }
+pub const danger = Style { color: :red }
+pub const trawl = Style {}
+pub const sonar = Style { color: :magenta, bold: true }

@@ -60,6 +60,11 @@ test "s buys a sonar survey once, and says why not twice" {
   expect not player.press("+").contains("already been done")
 }
 
+test "the chart marks each sonar survey" {
+  // The legend has one too.
+  expect screen_after("").count("◆") == 1 and screen_after("s\rs").count("◆") == 3
+}
+
 test "Enter fishes the year" { expect screen_after("\r\r").contains("1963, year 3 of 25") }
 
 test "quitting in the middle of a term asks first" {

@@ -3,14 +3,35 @@ import ./fishery { Refusal, Research }
 import ./game { Game }
 import ./sea { Sea }
 
+pub table Page | title: Str {
+  desk         | "Desk"
+  logbook      | "Logbook"
+  ages         | "Ages"
+}
+
 pub data App {
   game: Game,
+  page: Page = :desk,
   // Why the last key did nothing, until the next one that does something.
   notice: Text = "",
   is_confirming_quit: Bool = false,
 }
 
 pub fn App.new(sea: Sea) -> App { App { game: Game.new(sea) } }
+
+pub fn App.pages(self) -> List<Page> { [:desk, :logbook, :ages] }
+
+pub fn App.turn_to(edit self, page: Page) {
+  @notice.clear()
+  @page = page
+}
+
+// Moves this many pages along, and goes round at either end.
+pub fn App.leaf(edit self, steps: i8) {
+  pages = @pages()
+  at = pages.find(@page) else panic("the open page is one of the pages")
+  @turn_to(pages[(at + steps).floor_mod(pages.size)])
+}
 
 pub fn App.adjust_quota(edit self, tonnes: i32) {
   @notice.clear()
@@ -25,6 +46,12 @@ pub fn App.match_advice(edit self) {
 pub fn App.buy(edit self, research: Research) {
   @notice.clear()
   @game.buy(research) catch refusal { @notice = explanation(refusal) }
+}
+
+// Shows this year's sample, and pays for it first if that hasn't been done.
+pub fn App.examine_ages(edit self) {
+  if not @game.fishery.has_done(:age_reading) { @buy(:age_reading) }
+  if @game.fishery.has_done(:age_reading) { @turn_to(:ages) }
 }
 
 table explanation(refusal: Refusal) -> Str {

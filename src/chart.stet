@@ -46,13 +46,16 @@ pub fn Years.draw_bars(
   frame.put(0, bottom, name, style)
   largest = max(values.max() else 0, 1)
   for at, value in values {
-    eighths = (value * rows * 8).ceil_div(largest)
-    for level in 0..rows {
-      bar = bar_tops[(eighths - level * 8).clamp(0, 8)]
-      for column in @column(at, frame)..max(@column(at + 1, frame), @column(at, frame) + 1) {
-        frame.put(column, bottom - level, bar, style)
-      }
-    }
+    left = @column(at, frame)
+    width = max(@column(at + 1, frame) - left, 1)
+    draw_bar(edit frame, left, width, bottom, (value * rows * 8).ceil_div(largest), style)
+  }
+}
+
+// The height is in eighths of a row.
+pub fn draw_bar(edit frame: Frame, left: Int, width: Size, bottom: Int, height: Int, style: Style) {
+  for level in 0..height.ceil_div(8) {
+    frame.put(left, bottom - level, bar_tops[min(height - level * 8, 8)].repeat(width), style)
   }
 }
 

@@ -1,20 +1,29 @@
 // The whole screen: a heading, the page, and a line of keys.
 import extra/term_ui as ui
-import extra/tui { Run }
+import extra/tui { Run, Style }
+import ./ages_page
 import ./app { App }
 import ./calendar { first_managed, term_years }
 import ./desk_page
 import ./ink
+import ./logbook_page
 
 const min_columns = 80
 const min_rows = 24
 
-const desk_keys = [
+const desk_keys: [(Str, Str)] = [
   ("←→↑↓", "quota"),
   ("m", "match advice"),
   ("s", "sonar"),
   ("a", "ages"),
   ("Enter", "next year"),
+  ("q", "quit"),
+]
+
+const reading_keys: [(Str, Str)] = [
+  ("↑↓", "scroll"),
+  ("Tab", "next page"),
+  ("Esc", "back"),
   ("q", "quit"),
 ]
 
@@ -32,16 +41,33 @@ pub fn show(edit app: App) {
 
 fn screen(edit app: App) {
   heading(app)
-  if app.game.fishery.is_over() {
-    ui.label("Your term is over.")
-    if ui.is_pressed(:char('q')) { ui.quit() }
-  } else {
-    desk_page.show(edit app)
-    key_line(desk_keys)
-    if ui.is_pressed(:char('q')) { app.is_confirming_quit = true }
+  match app.page {
+    :desk => if app.game.fishery.is_over() {
+      ui.label("Your term is over.")
+    } else {
+      desk_page.show(edit app)
+    }
+    :logbook => logbook_page.show(app.game.fishery.logbook)
+    :ages => ages_page.show(app.game.fishery.logbook)
   }
 
+  key_line(if app.page is :desk { desk_keys } else { reading_keys })
+  handle_keys(edit app)
   if app.is_confirming_quit { quit_dialog(edit app) }
+}
+
+fn handle_keys(edit app: App) {
+  pages = app.pages()
+  for at, page in pages {
+    if ui.is_pressed(:char(Char('1' + u8(at)))) { app.turn_to(page) }
+  }
+
+  if ui.is_pressed(:tab) { app.leaf(1) }
+  if ui.is_pressed(:tab, mods: :shift) { app.leaf(-1) }
+  if ui.is_pressed(:escape) { app.turn_to(pages[0]) }
+  if ui.is_pressed(:char('q')) {
+    if app.game.fishery.is_over() { ui.quit() } else { app.is_confirming_quit = true }
+  }
 }
 
 fn heading(app: App) {
@@ -53,7 +79,13 @@ fn heading(app: App) {
     " · {year}, year {year - first_managed + 1} of {term_years}"
   }
 
-  ui.label("Sea {fishery.sea}{progress} ", style: ink.strong, align: :right)
+  ui.row(() => {
+    for at, page in app.pages() {
+      ui.label(" {at + 1} {page.title} ", style: Style { reverse: page == app.page })
+    }
+
+    ui.label("Sea {fishery.sea}{progress} ", style: ink.strong, align: :right, width: :fill)
+  })
 }
 
 fn key_line(keys: [(Str, Str)]) {

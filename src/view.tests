@@ -79,3 +79,55 @@ test "a terminal that's too small says so, and no year passes unseen" {
   var player = Player.new(each((79, 24), (80, 23)))
   expect player.press("\r").contains("at least 80 by 24") and player.app.game.fishery.year() == 1961
 }
+
+test "digits, Tab and Esc turn the pages" {
+  var player = Player.new()
+  for (keys, page) in [("2", "logbook"), ("\t", "ages"), ("\x1b[Z", "logbook"), ("\x1b", "desk")] {
+    _ = player.press(keys)
+    expect player.app.page.name == page
+  }
+}
+
+test "keys on other pages don't touch the quota or the year" {
+  var player = Player.new()
+  _ = player.press("2{up}{right}s\r3{down}m\r")
+  expect player.app.game.quota == 85_000
+    and player.app.game.fishery.logbook == App.new(1).game.fishery.logbook
+}
+
+test "a has the ages read and shows them, and a second look is free" {
+  var player = Player.new()
+  expect player.press("3").contains("No ages have been read")
+  expect player.press("1a").contains("Ages of 60 fish landed in 1960")
+  expect player.press("1a").contains("Ages of 60") and player.app.game.fishery.budget == 120_000
+}
+
+test "a says so at the desk if there are no fish to read" {
+  expect screen_after("{down.repeat(9)}\ra").contains("there are no ages to read")
+}
+
+// Whether some line of the screen has just these words, apart from borders.
+fn has_line(screen: Str, words: Str) -> Bool {
+  screen.lines().any(line => line.replace("│", " ").words().list() == words.words().list())
+}
+
+test "every figure that the scientist is given is on a page" {
+  var player = Player.new((80, 60))
+  _ = player.press("{down.repeat(4)}sa1\r\ra1\rs\r")
+  logbook = copy player.app.game.fishery.logbook
+  (figures, samples) = (player.press("2"), player.press("3"))
+  for at, spring in logbook.springs() {
+    sonar = spring.sonar_survey.map(reading => reading.with_commas()) else "-"
+    var words =
+      "{spring.year} {spring.weather} {spring.price} {spring.trawl_survey.with_commas()} {sonar}"
+    if logbook.past.get(at)?.season is some(season) {
+      words.add(" {season.quota.with_commas()} {season.landed.with_commas()}")
+      words.add(" {season.tonnes_a_day} {season.boats}")
+    }
+
+    expect has_line(figures, words)
+    if spring.ages is some(ages) {
+      expect has_line(samples, "{spring.year - 1} {ages.map(count => "{count}").join(" ")}")
+    }
+  }
+}

@@ -7,19 +7,22 @@ pub table Page | title: Str {
   desk         | "Desk"
   logbook      | "Logbook"
   ages         | "Ages"
+  handbook     | "Handbook"
 }
+
+pub type Dialog = briefing | quit
 
 pub data App {
   game: Game,
   page: Page = :desk,
   // Why the last key did nothing, until the next one that does something.
   notice: Text = "",
-  is_confirming_quit: Bool = false,
+  dialog: Dialog? = :briefing,
 }
 
 pub fn App.new(sea: Sea) -> App { App { game: Game.new(sea) } }
 
-pub fn App.pages(self) -> List<Page> { [:desk, :logbook, :ages] }
+pub fn App.pages(self) -> List<Page> { [:desk, :logbook, :ages, :handbook] }
 
 pub fn App.turn_to(edit self, page: Page) {
   @notice.clear()

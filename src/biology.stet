@@ -36,23 +36,26 @@ pub table traits(age: Int) -> Traits {
 // However many boats there are, this is the most that they can find of the fish that nets can hold.
 pub const max_harvest: Percent = 70
 
-pub fn draw_severity(edit rng: Rng) -> Severity { rng.between(60, 140) }
+pub const mildest_winter = 60
+pub const hardest_winter = 140
+
+pub fn draw_severity(edit rng: Rng) -> Severity { rng.between(mildest_winter, hardest_winter) }
 
 // With this many spawners, the stock leaves half as many young as it could.
-const half_strength_tonnes = 70_000.0
+pub const half_strength_tonnes = 70_000
 
 // What a large stock hatches in a middling year.
-const full_strength_young = 460_000_000.0
+pub const full_strength_young = 460_000_000
 
 pub const bumper_factor = 6
 
 // How far other years stray from the middling one, as the standard deviation of a logarithm.
-const spawning_spread = 0.45
+pub const spawning_spread = 0.45
 
 // Spawning falters fast in a small stock, since scattered schools miss each other.
 pub fn spawning_strength(spawner_tonnes: F64) -> F64 {
   squared = spawner_tonnes.powi(2)
-  squared / (squared + half_strength_tonnes.powi(2))
+  squared / (squared + F64(half_strength_tonnes).powi(2))
 }
 
 // Old hands remember which years before the logbook were bumper years. After that, it's chance.
@@ -70,7 +73,7 @@ pub fn draw_spawning(edit rng: Rng, year: Int) -> Spawning {
   factor = if is_bumper { F64(bumper_factor) } else { 1.0 }
   Spawning {
     is_bumper,
-    young: full_strength_young * factor * (spawning_spread * rng.normal()).exp(),
+    young: F64(full_strength_young) * factor * (spawning_spread * rng.normal()).exp(),
   }
 }
 

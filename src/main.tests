@@ -46,6 +46,6 @@ test "a sea that doesn't exist is refused" {
 test "with no --sea, it picks one and says which" {
   run_as_written()
   Env.arguments = []
-  Stdin.after(1s, "qy")
+  Stdin.after(1s, "q")
   expect main() == 0 and Stdout.out.contains("use --sea ")
 }

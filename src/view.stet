@@ -5,6 +5,7 @@ import ./ages_page
 import ./app { App }
 import ./calendar { first_managed, term_years }
 import ./desk_page
+import ./handbook_page
 import ./ink
 import ./logbook_page
 
@@ -17,6 +18,7 @@ const desk_keys: [(Str, Str)] = [
   ("s", "sonar"),
   ("a", "ages"),
   ("Enter", "next year"),
+  ("?", "help"),
   ("q", "quit"),
 ]
 
@@ -49,11 +51,16 @@ fn screen(edit app: App) {
     }
     :logbook => logbook_page.show(app.game.fishery.logbook)
     :ages => ages_page.show(app.game.fishery.logbook)
+    :handbook => handbook_page.show()
   }
 
   key_line(if app.page is :desk { desk_keys } else { reading_keys })
   handle_keys(edit app)
-  if app.is_confirming_quit { quit_dialog(edit app) }
+  match app.dialog {
+    some(:briefing) => briefing_dialog(edit app)
+    some(:quit) => quit_dialog(edit app)
+    none => {}
+  }
 }
 
 fn handle_keys(edit app: App) {
@@ -64,9 +71,10 @@ fn handle_keys(edit app: App) {
 
   if ui.is_pressed(:tab) { app.leaf(1) }
   if ui.is_pressed(:tab, mods: :shift) { app.leaf(-1) }
+  if ui.is_pressed(:char('?')) { app.turn_to(:handbook) }
   if ui.is_pressed(:escape) { app.turn_to(pages[0]) }
   if ui.is_pressed(:char('q')) {
-    if app.game.fishery.is_over() { ui.quit() } else { app.is_confirming_quit = true }
+    if app.game.fishery.is_over() { ui.quit() } else { app.dialog = :quit }
   }
 }
 
@@ -98,11 +106,32 @@ fn key_line(keys: [(Str, Str)]) {
   ui.styled_text(runs, wraps: false)
 }
 
+fn briefing_dialog(edit app: App) {
+  ui.dialog("briefing", "Herring Quota Manager", width: :fixed(66), gap: 1, () => {
+    ui.column(gap: 1, padding: (1, 0), () => {
+      ui.label("><(((°>   ><(((°>     ><(((°>", style: ink.estimate, align: :center)
+      ui.text(
+        "It's the spring of {first_managed}, and the fishery is yours. The skippers think that the "
+          + "sea has never been fuller. The survey boat has its doubts. Nobody can count the fish."
+      )
+      ui.text(
+        "Set one catch limit a year for {term_years} years. Take too much, and the herring fail. "
+          + "Take too little, and the boats leave for good."
+      )
+      ui.text("When your term is over, you'll see what was really there.")
+    })
+
+    key_line([("Enter", "take office"), ("q", "quit")])
+    if ui.is_pressed(:enter) or ui.is_pressed(:escape) { app.dialog = none }
+    if ui.is_pressed(:char('q')) { ui.quit() }
+  })
+}
+
 fn quit_dialog(edit app: App) {
   ui.dialog("quit", "Resign?", gap: 1, () => {
     ui.text(" This term won't be saved.")
     key_line([("y", "quit"), ("n", "keep playing")])
     if ui.is_pressed(:char('y')) { ui.quit() }
-    if ui.is_pressed(:char('n')) or ui.is_pressed(:escape) { app.is_confirming_quit = false }
+    if ui.is_pressed(:char('n')) or ui.is_pressed(:escape) { app.dialog = none }
   })
 }

@@ -5,11 +5,11 @@ const down = "\x1b[B"
 const right = "\x1b[C"
 const left = "\x1b[D"
 
-// Someone at a terminal, playing sea 1.
+// Someone at a terminal, playing sea 1, who has read the briefing.
 type Player { app: App, session: ui.Session }
 
 fn Player.new(size: (Int, Int) = (80, 24)) -> Player {
-  var player = Player { app: App.new(1), session: ui.Session.new(size) }
+  var player = Player { app: App { ..App.new(1), dialog: none }, session: ui.Session.new(size) }
   _ = player.screen()
   player
 }
@@ -130,4 +130,19 @@ test "every figure that the scientist is given is on a page" {
       expect has_line(samples, "{spring.year - 1} {ages.map(count => "{count}").join(" ")}")
     }
   }
+}
+
+test "a game opens with a briefing, and the Enter that closes it doesn't fish a year" {
+  var player = Player { app: App.new(1), session: ui.Session.new((80, 24)) }
+  expect player.screen().contains("the fishery is yours")
+  expect not player.press("\r").contains("the fishery is yours")
+    and player.app.game.fishery.year() == 1961
+}
+
+test "? opens the handbook, which has the biology that the scientist relies on" {
+  var player = Player.new((80, 120))
+  screen = player.press("?")
+  expect has_line(screen, "Weight in grams 30 80 140 200 240 270 295 315 330 340")
+  expect has_line(screen, "stormy 80 60% 18%")
+  expect screen.contains("1951 and 1954") and screen.contains("Score")
 }

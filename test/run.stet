@@ -28,8 +28,8 @@ fn main() {
   :started(child) = exec.start(program, options) else panic("it didn't start")
   terminal = Exec.stream(child, :input) else panic("it has no terminal")
   var screen = tui.Pane.new(80, 24, 0)
-  wait_for(terminal, edit screen, "1961, year 1")
-  terminal.add("\r".bytes)
+  wait_for(terminal, edit screen, "take office")
+  terminal.add("\r\r".bytes)
   wait_for(terminal, edit screen, "1962, year 2")
   terminal.add("qy".bytes)
 

@@ -1,0 +1,121 @@
+// The rules of the game, and all that the scientist knows of herring besides the logbook. The
+// figures come from the code that uses them.
+import extra/term_ui as ui
+import ./advice { danger_tonnes }
+import ./amounts { millions, tonnes }
+import ./biology { adult_age, bumper_chance, max_age, traits }
+import ./calendar
+import ./fishery { yearly_grant }
+import ./ink
+import ./logbook { false_echo_tonnes, sample_size }
+import ./score
+import ./town
+import ./weather { Weather }
+
+pub fn show() {
+  ui.panel("Handbook", height: :fill, padding: (1, 0), () => ui.scroll("handbook", () => {
+    ui.column(gap: 1, padding: (1, 0), () => {
+      section("At the desk", the_desk)
+      section("The evidence", the_evidence)
+      section("The herring", the_herring)
+      section("The town", the_town)
+      section("Score", the_score)
+    })
+  }))
+}
+
+fn section(title: Str, body: fn()) {
+  ui.column(() => {
+    ui.label(title, style: ink.key)
+    ui.column(gap: 1, body)
+  })
+}
+
+fn the_desk() {
+  ui.text(
+    "← and → move the quota by 1,000 tonnes, and ↑ and ↓ by 10,000. m matches the scientist's "
+      + "advice. s buys a sonar survey, and a has the ages of {sample_size} landed fish read. Enter "
+      + "fishes the year. Tab and the digits turn the pages."
+  )
+}
+
+fn the_evidence() {
+  ui.text(
+    "Catch rates (t/day, for one boat) mislead. Herring keep to tight schools and gear improves, so "
+      + "nets stay full until the stock is nearly gone. The scientist doesn't count on them."
+  )
+  ui.text(
+    "The trawl survey is free, and rough. Sonar is far better. Both are of the adults, plus about "
+      + "{tonnes(false_echo_tonnes)} of sprat. Ages are your only sight of the young. Research gets "
+      + "{yearly_grant.with_commas()} kr a year, and keeps what it doesn't spend."
+  )
+  ui.column(() => {
+    figures("Weather", ["Fishing days", "Trawl error", "Sonar error"], 14)
+    for weather in Weather.all {
+      errors = [weather.trawl_error, weather.sonar_error].map(error => percent(error))
+      figures(weather.name, ["{weather.fishing_days}", errors[0], errors[1]], 14)
+    }
+  })
+
+  ui.text(
+    "The scientist has the logbook, the ages and this handbook, and nothing more. The truth lies "
+      + "outside the 90% range about one year in ten. The advice is a fifth of the estimate, or less "
+      + "if the range's low end would be left under the danger line of {tonnes(danger_tonnes)}. It "
+      + "takes no account of the town."
+  )
+}
+
+fn the_herring() {
+  ages = List.filled_by(max_age, at => at + 1)
+  ui.column(() => {
+    figures("Age", ages.map(age => "{age}"), 5)
+    figures("Weight in grams", ages.map(age => "{traits(age).grams}"), 5)
+    figures("% that nets can hold", ages.map(age => "{traits(age).netted}"), 5)
+    figures("% that die in winter", ages.map(age => "{traits(age).deaths}"), 5)
+  })
+
+  ui.text(
+    "A winter kills from {biology.mildest_winter}% to {biology.hardest_winter}% of the usual number. "
+      + "The fleet can find at most {biology.max_harvest}% of what its nets can hold."
+  )
+  ui.text(
+    "Herring spawn from age {adult_age}, after the season. A large stock hatches "
+      + "{millions(biology.full_strength_young)} young in a middling year, give or take "
+      + "{percent(biology.spawning_spread)}. A stock of {tonnes(biology.half_strength_tonnes)} "
+      + "hatches half as many, and a smaller one may never recover."
+  )
+  remembered = List
+    .filled_by(calendar.first_logged - calendar.first_hatch, at => calendar.first_hatch + at)
+    .filter(year => bumper_chance(year) == 1.0)
+  ui.text(
+    "A bumper year hatches {biology.bumper_factor} times as many. From {calendar.first_hatch} to "
+      + "{calendar.first_logged}, when fishing began in earnest, there were just "
+      + "{remembered.map(year => "{year}").join(" and ")}. Each later year has a "
+      + "{percent(bumper_chance(calendar.first_managed))} chance."
+  )
+}
+
+fn the_town() {
+  ui.text(
+    "Each boat costs {town.boat_upkeep.with_commas()} kr a year. The cannery takes "
+      + "{tonnes(town.cannery_tonnes)} at the year's price, and the rest goes for meal at half. "
+      + "The harbor saves up to {millions(town.max_savings)} kr. Once that's gone, a boat leaves for "
+      + "each {town.boat_value.with_commas()} kr of loss, and none ever comes back. With fewer than "
+      + "{town.smallest_fleet} boats the town dies, and your term ends."
+  )
+}
+
+fn the_score() {
+  ui.text(
+    "The sea's mark is for a true stock of {tonnes(score.healthy_tonnes)}: half over your term, and "
+      + "half at its end. The town's is half for boats kept, and half for landing "
+      + "{tonnes(score.good_landings)} a year. Your score is one times the other. Some seas are "
+      + "kinder than others, so compare it with other attempts at the same sea."
+  )
+}
+
+fn percent(fraction: F64) -> Text { "{(fraction * 100.0).to_fixed(0)}%" }
+
+fn figures(name: Str, cells: [Text], width: Size) {
+  ui.label(name.pad_end(21) + cells.map(cell => cell.pad_start(width)).join(""))
+}

@@ -6,9 +6,12 @@ pub fn tonnes(amount: Size) -> Text {
   "{((amount + step / 2) / step * step).with_commas()} t"
 }
 
+pub fn range(low: Size, high: Size) -> Text { "{tonnes(low).trim_suffix(" t")}–{tonnes(high)}" }
+
 pub fn millions(amount: Int) -> Text { "{(F64(amount) / 1_000_000.0).to_fixed(1)}M" }
 
 expect tonnes(0) == "0 t"
 expect tonnes(1250) == "1,300 t"
 expect tonnes(447_499) == "447,000 t"
+expect range(9000, 20_400) == "9,000–20,000 t"
 expect millions(4_260_000) == "4.3M"

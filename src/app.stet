@@ -8,6 +8,8 @@ pub table Page | title: Str {
   logbook      | "Logbook"
   ages         | "Ages"
   handbook     | "Handbook"
+  truth        | "Truth"
+  ledger       | "Ledger"
 }
 
 pub type Dialog = briefing | quit
@@ -18,11 +20,19 @@ pub data App {
   // Why the last key did nothing, until the next one that does something.
   notice: Text = "",
   dialog: Dialog? = :briefing,
+  // How far the cursor on the ending's chart is from the last spring.
+  years_back: Size = 0,
 }
 
 pub fn App.new(sea: Sea) -> App { App { game: Game.new(sea) } }
 
-pub fn App.pages(self) -> List<Page> { [:desk, :logbook, :ages, :handbook] }
+pub fn App.pages(self) -> List<Page> {
+  if @game.fishery.is_over() {
+    [:truth, :logbook, :ages, :handbook, :ledger]
+  } else {
+    [:desk, :logbook, :ages, :handbook]
+  }
+}
 
 pub fn App.turn_to(edit self, page: Page) {
   @notice.clear()
@@ -67,4 +77,10 @@ table explanation(refusal: Refusal) -> Str {
 pub fn App.advance(edit self) {
   @notice.clear()
   @game.advance()
+  if @game.fishery.is_over() { @page = :truth }
+}
+
+// The cursor stops at either end of the chart.
+pub fn App.look_back(edit self, years: i8) {
+  @years_back = (@years_back + years).clamp(0, @game.estimates.size - 1)
 }

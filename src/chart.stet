@@ -94,6 +94,10 @@ pub fn Plot.draw_level(self, edit frame: Frame, tonnes: Int, style: Style) {
   for column in gutter..frame.columns { frame.put(column, @row(tonnes), "╌", style) }
 }
 
+pub fn Plot.draw_cursor(self, edit frame: Frame, at: Int) {
+  for row in 0..@rows { frame.put(@years.column(at, frame), row, "┊", ink.plain) }
+}
+
 // Each dot across the plot that a series covers, with its value there.
 fn Plot.points(self, frame: Frame, values: [Int]) -> List<(Int, Int)> {
   var found = List<(Int, Int)>()

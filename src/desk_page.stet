@@ -107,7 +107,7 @@ fn scientist_panel(game: Game) {
   ui.panel("Scientist", padding: (1, 0), () => {
     fact("Adult stock", tonnes(estimate.best), ink.estimate)
     doubt = if estimate.low < danger_tonnes { ink.bad } else { ink.plain }
-    fact("90%", "{tonnes(estimate.low).trim_suffix(" t")}–{tonnes(estimate.high)}", doubt)
+    fact("90%", amounts.range(estimate.low, estimate.high), doubt)
     fact("Advised quota", tonnes(game.scientists_quota()), ink.strong)
   })
 }

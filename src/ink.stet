@@ -13,3 +13,4 @@ pub const doubt = Style { color: :blue }
 pub const danger = Style { color: :red }
 pub const trawl = Style {}
 pub const sonar = Style { color: :magenta, bold: true }
+pub const truth = Style { color: :yellow, bold: true }

@@ -2,32 +2,18 @@
 import extra/term_ui as ui
 import extra/tui { Run, Style }
 import ./ages_page
-import ./app { App }
+import ./app { App, Page }
+import ./attempt { Attempt }
 import ./calendar { first_managed, term_years }
 import ./desk_page
 import ./handbook_page
 import ./ink
+import ./ledger_page
 import ./logbook_page
+import ./truth_page
 
 const min_columns = 80
 const min_rows = 24
-
-const desk_keys: [(Str, Str)] = [
-  ("←→↑↓", "quota"),
-  ("m", "match advice"),
-  ("s", "sonar"),
-  ("a", "ages"),
-  ("Enter", "next year"),
-  ("?", "help"),
-  ("q", "quit"),
-]
-
-const reading_keys: [(Str, Str)] = [
-  ("↑↓", "scroll"),
-  ("Tab", "next page"),
-  ("Esc", "back"),
-  ("q", "quit"),
-]
 
 pub fn show(edit app: App) {
   ui.with_size((columns, rows) => {
@@ -44,17 +30,15 @@ pub fn show(edit app: App) {
 fn screen(edit app: App) {
   heading(app)
   match app.page {
-    :desk => if app.game.fishery.is_over() {
-      ui.label("Your term is over.")
-    } else {
-      desk_page.show(edit app)
-    }
+    :desk => desk_page.show(edit app)
     :logbook => logbook_page.show(app.game.fishery.logbook)
     :ages => ages_page.show(app.game.fishery.logbook)
     :handbook => handbook_page.show()
+    :truth => truth_page.show(edit app, Attempt.of(app.game.fishery) else panic("the term is over"))
+    :ledger => ledger_page.show(app.game.fishery.truth()?.classes else panic("the term is over"))
   }
 
-  key_line(if app.page is :desk { desk_keys } else { reading_keys })
+  key_line(keys_for(app.page))
   handle_keys(edit app)
   match app.dialog {
     some(:briefing) => briefing_dialog(edit app)
@@ -94,6 +78,27 @@ fn heading(app: App) {
 
     ui.label("Sea {fishery.sea}{progress} ", style: ink.strong, align: :right, width: :fill)
   })
+}
+
+fn keys_for(page: Page) -> List<(Str, Str)> {
+  match page {
+    :desk => [
+      ("←→↑↓", "quota"),
+      ("m", "match advice"),
+      ("s", "sonar"),
+      ("a", "ages"),
+      ("Enter", "next year"),
+      ("?", "help"),
+      ("q", "quit"),
+    ]
+    :truth => [("←→", "year"), ("Tab", "next page"), ("q", "quit")]
+    :logbook | :ages | :handbook | :ledger => [
+      ("↑↓", "scroll"),
+      ("Tab", "next page"),
+      ("Esc", "back"),
+      ("q", "quit"),
+    ]
+  }
 }
 
 fn key_line(keys: [(Str, Str)]) {

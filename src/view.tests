@@ -1,4 +1,5 @@
 // A Session runs the view with no terminal.
+import ./amounts
 
 const up = "\x1b[A"
 const down = "\x1b[B"
@@ -145,4 +146,57 @@ test "? opens the handbook, which has the biology that the scientist relies on" 
   expect has_line(screen, "Weight in grams 30 80 140 200 240 270 295 315 330 340")
   expect has_line(screen, "stormy 80 60% 18%")
   expect screen.contains("1951 and 1954") and screen.contains("Score")
+}
+
+// Sets a quota of 35,000 tonnes, which sea 1 can bear for a whole term.
+const modest_quota = down.repeat(5)
+
+test "the truth and the ledger can't be reached during the term" {
+  var player = Player.new()
+  _ = player.press(modest_quota + "\r".repeat(24))
+  for keys in ["5", "6", "\t", "\t", "\t", "\t", "\x1b[Z"] {
+    screen = player.press(keys)
+    expect not screen.contains("truly") and not screen.contains("Swimming")
+  }
+}
+
+test "the ending sets each year's truth beside the estimate that the desk showed then" {
+  var player = Player.new(), shown = List<Text>()
+  _ = player.press(modest_quota)
+  for _ in 0..25 {
+    screen = player.press("s")
+    shown.push(amounts.tonnes(player.app.game.estimate().best))
+    expect screen.contains("{shown[shown.size - 1]} │")
+    _ = player.press("\r")
+  }
+
+  expect player.screen().contains("In 25 seasons you landed 875,000 t")
+  truth = player.app.game.fishery.truth() else panic("the term is over")
+  for at, estimate in reverse shown {
+    adults = amounts.tonnes(truth.adults[at + 4])
+    expect player.press(left).contains("{1961 + at}: truly {adults}, estimated at {estimate}")
+  }
+
+  expect player.press(left.repeat(9)).contains("1957: truly")
+  expect player.press(right.repeat(40)).contains("1986: truly")
+}
+
+test "holding Enter stops at the ending, and q then quits at once" {
+  var player = Player.new()
+  expect player.press(down.repeat(9) + "\r".repeat(9)).contains("The cannery has closed")
+  _ = player.press("q")
+  expect player.session.has_quit()
+}
+
+test "every row of the ledger adds up as it's printed" {
+  var player = Player.new((80, 50)), rows = 0
+  for line in player.press(modest_quota + "\r".repeat(25) + "5").lines() {
+    numbers = line.replace(",", "").words().filter_map(word => word.to_int())
+    if numbers is [_, hatched, caught, died, alive] {
+      expect hatched == caught + died + alive
+      rows += 1
+    }
+  }
+
+  expect rows == 39
 }

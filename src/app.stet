@@ -1,4 +1,5 @@
 // The state of the interface, and what the player can do to it.
+import ./attempt { Adviser, Attempt }
 import ./fishery { Refusal, Research }
 import ./game { Game }
 import ./sea { Sea }
@@ -10,9 +11,12 @@ pub table Page | title: Str {
   handbook     | "Handbook"
   truth        | "Truth"
   ledger       | "Ledger"
+  compare      | "Compare"
 }
 
 pub type Dialog = briefing | quit
+
+pub data Entry { name: Text, attempt: Attempt }
 
 pub data App {
   game: Game,
@@ -22,13 +26,17 @@ pub data App {
   dialog: Dialog? = :briefing,
   // How far the cursor on the ending's chart is from the last spring.
   years_back: Size = 0,
+  // The finished attempts at this sea: the advisers', and then the player's in order.
+  entries: List<Entry> = [],
+  // The one of those that's drawn beside the player's latest.
+  compared: Size = 0,
 }
 
 pub fn App.new(sea: Sea) -> App { App { game: Game.new(sea) } }
 
 pub fn App.pages(self) -> List<Page> {
   if @game.fishery.is_over() {
-    [:truth, :logbook, :ages, :handbook, :ledger]
+    [:truth, :logbook, :ages, :handbook, :ledger, :compare]
   } else {
     [:desk, :logbook, :ages, :handbook]
   }
@@ -77,8 +85,33 @@ table explanation(refusal: Refusal) -> Str {
 pub fn App.advance(edit self) {
   @notice.clear()
   @game.advance()
-  if @game.fishery.is_over() { @page = :truth }
+  if Attempt.of(@game.fishery) is some(finished) { @end_term(finished) }
 }
+
+fn App.end_term(edit self, take finished: Attempt) {
+  if @entries.is_empty() {
+    @entries = Adviser.all.map(adviser => Entry {
+      name: "The {adviser.name}",
+      attempt: attempt.as_advised(@game.fishery.sea, adviser),
+    })
+  }
+
+  @entries.push(Entry {
+    name: "Your attempt {@entries.size - Adviser.all.size + 1}",
+    attempt: finished,
+  })
+
+  @page = :truth
+}
+
+pub fn App.latest_entry(self) -> read Entry { @entries.last() else panic("a term has ended") }
+
+// Starts the same sea again, and keeps the earlier attempts to compare with.
+pub fn App.replay(edit self) {
+  self = App { game: Game.new(@game.fishery.sea), dialog: none, entries: @entries }
+}
+
+pub fn App.start_sea(edit self, sea: Sea) { self = App { game: Game.new(sea), dialog: none } }
 
 // The cursor stops at either end of the chart.
 pub fn App.look_back(edit self, years: i8) {

@@ -7,7 +7,7 @@ import screen_io { ScreenIo }
 import terminal
 import extra/term_ui as ui
 import ./app { App }
-import ./sea { Sea, max_sea }
+import ./sea { Sea, any_sea }
 import ./view
 
 // Set yearly catch limits for a herring stock that you can only glimpse.
@@ -35,7 +35,7 @@ fn run_on_screen(edit app: App) -> ui.Ending {
 
 fn main() -> u8 {
   options = cli.read<Options>("herring") catch e { return cli.report(e) }
-  var app = App.new(options.sea else (1 + Random.below(max_sea)))
+  var app = App.new(options.sea else any_sea())
   ending = run_on_screen(edit app) catch e {
     return io.report(1, "herring: can't use the terminal: {e}")
   }

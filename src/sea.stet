@@ -6,9 +6,11 @@ import random
 import ./biology { Severity, Spawning }
 import ./weather { Weather }
 
-pub const max_sea = 999_999
+const max_sea = 999_999
 
 pub type Sea = Int where 1 <= it <= max_sea
+
+pub fn any_sea() -> Sea uses Random { 1 + Random.below(max_sea) }
 
 // Crowns for a tonne of herring.
 pub type Price = Int where 170 <= it <= 230

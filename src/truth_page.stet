@@ -4,7 +4,7 @@ import extra/tui { Frame, Run }
 import ./advice { danger_tonnes }
 import ./amounts { tonnes }
 import ./app { App }
-import ./attempt { Attempt }
+import ./attempt { Adviser }
 import ./biology { Tonnes }
 import ./calendar { first_logged }
 import ./chart { Plot, Years }
@@ -13,7 +13,8 @@ import ./scientist { Estimate }
 import ./score
 import ./town { Town, full_fleet }
 
-pub fn show(edit app: App, attempt: Attempt) {
+pub fn show(edit app: App) {
+  attempt = app.latest_entry().attempt
   estimates = app.game.estimates
   at = estimates.size - 1 - app.years_back
   ui.panel("What was really in the sea, in thousands of tonnes of adults", height: :fill, () => {
@@ -33,7 +34,11 @@ pub fn show(edit app: App, attempt: Attempt) {
         + "of {estimates.size}."
     )
     marks = attempt.score
-    ui.label("Score {marks.total()} of 100: sea {marks.sea}% × town {marks.town}%", style: ink.key)
+    par = app.entries[Int(Adviser.scientist)].attempt.score.total()
+    ui.label(
+      "Score {marks.total()}: sea {marks.sea}% × town {marks.town}%. The scientist would have scored {par}.",
+      style: ink.key,
+    )
   })
 
   if ui.is_pressed(:left) { app.look_back(1) }

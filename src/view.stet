@@ -3,13 +3,14 @@ import extra/term_ui as ui
 import extra/tui { Run, Style }
 import ./ages_page
 import ./app { App, Page }
-import ./attempt { Attempt }
 import ./calendar { first_managed, term_years }
+import ./compare_page
 import ./desk_page
 import ./handbook_page
 import ./ink
 import ./ledger_page
 import ./logbook_page
+import ./sea { any_sea }
 import ./truth_page
 
 const min_columns = 80
@@ -34,8 +35,9 @@ fn screen(edit app: App) {
     :logbook => logbook_page.show(app.game.fishery.logbook)
     :ages => ages_page.show(app.game.fishery.logbook)
     :handbook => handbook_page.show()
-    :truth => truth_page.show(edit app, Attempt.of(app.game.fishery) else panic("the term is over"))
+    :truth => truth_page.show(edit app)
     :ledger => ledger_page.show(app.game.fishery.truth()?.classes else panic("the term is over"))
+    :compare => compare_page.show(edit app)
   }
 
   key_line(keys_for(app.page))
@@ -57,6 +59,11 @@ fn handle_keys(edit app: App) {
   if ui.is_pressed(:tab, mods: :shift) { app.leaf(-1) }
   if ui.is_pressed(:char('?')) { app.turn_to(:handbook) }
   if ui.is_pressed(:escape) { app.turn_to(pages[0]) }
+  if app.page is :truth | :compare {
+    if ui.is_pressed(:char('r')) { app.replay() }
+    if ui.is_pressed(:char('n')) { app.start_sea(any_sea()) }
+  }
+
   if ui.is_pressed(:char('q')) {
     if app.game.fishery.is_over() { ui.quit() } else { app.dialog = :quit }
   }
@@ -91,7 +98,20 @@ fn keys_for(page: Page) -> List<(Str, Str)> {
       ("?", "help"),
       ("q", "quit"),
     ]
-    :truth => [("←→", "year"), ("Tab", "next page"), ("q", "quit")]
+    :truth => [
+      ("←→", "year"),
+      ("Tab", "next page"),
+      ("r", "replay this sea"),
+      ("n", "new sea"),
+      ("q", "quit"),
+    ]
+    :compare => [
+      ("↑↓", "manager"),
+      ("Tab", "next page"),
+      ("r", "replay this sea"),
+      ("n", "new sea"),
+      ("q", "quit"),
+    ]
     :logbook | :ages | :handbook | :ledger => [
       ("↑↓", "scroll"),
       ("Tab", "next page"),

@@ -200,3 +200,37 @@ test "every row of the ledger adds up as it's printed" {
 
   expect rows == 39
 }
+
+test "r replays the same sea, and the same keys then bring the same ending" {
+  var player = Player.new()
+  opening = player.screen()
+  keys = "s{modest_quota}" + "\r".repeat(25)
+  ending = player.press(keys)
+  expect ending.contains("The scientist would have scored")
+  expect player.press("r") == opening
+  expect player.press(keys) == ending
+}
+
+test "attempts at one sea are compared with each other and with the advisers" {
+  var player = Player.new()
+  _ = player.press(modest_quota + "\r".repeat(25))
+  screen = player.press("r" + down.repeat(9) + "\r".repeat(4) + "6")
+  expect screen.contains("The scientist") and screen.contains("The skippers")
+  expect screen.lines().any(line => line.contains("Your attempt 1") and line.contains("875,000 t"))
+  expect screen.contains("⠶ Your attempt 2   ● The scientist")
+  expect player.press(down + down).contains("⠶ Your attempt 2   ● Your attempt 1")
+}
+
+test "a replay hides the earlier endings until it's over" {
+  var player = Player.new()
+  _ = player.press(down.repeat(9) + "\r".repeat(4) + "r")
+  expect not player.press("6").contains("Compare") and player.app.page is :desk
+}
+
+test "n starts another sea with nothing to compare, but only after an ending" {
+  var player = Player.new()
+  expect player.press("\rnr").contains("Sea 1 · 1962")
+  Random.below.answer_next(41)
+  expect player.press(down.repeat(9) + "\r".repeat(6) + "n").contains("Sea 42 · 1961")
+  expect player.app.entries.is_empty()
+}

@@ -49,7 +49,7 @@ pub fn World.after_year(self, year: Int, luck: Luck, quota: Quota) -> Outcome {
   }
 
   var stock = @stock
-  tonnes_a_day = catch_rate(stock.adult_tonnes(), year, luck)
+  tonnes_a_day = if quota == 0 { 0 } else { catch_rate(stock.adult_tonnes(), year, luck) }
   landed = stock.fish(min(quota, @town.boats * luck.weather.fishing_days * tonnes_a_day))
   young = luck.spawning.young * spawning_strength(F64(stock.adult_tonnes()))
   stock.pass_winter(luck.severity, year, whole_fish(young))

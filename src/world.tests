@@ -39,6 +39,10 @@ test "storms keep the fleet from a quota that it lands in calm weather" {
   expect world_of(500_000).after_year(1957, luck, 150_000).landed.tonnes == tonnes
 }
 
+test "a fleet that stays in port has no catch rate to report" {
+  expect world_of(500_000).after_year(1957, ordinary, 0).tonnes_a_day == 0
+}
+
 test "only the adults that escape the fleet spawn" {
   expect young_after(world_of(140_000), 0) == 400_000_000
   expect young_after(world_of(140_000), 70_000) == 250_000_000

@@ -114,3 +114,16 @@ test "buying research changes neither the fish nor any other reading" (
     expect curious.logbook.spring == blind.logbook.spring
   }
 }
+
+test "while fish are plentiful, the fleet lands just what the logbook says it attempted" {
+  for year in after_quotas(1, [150_000]).logbook.past {
+    expect year.season.landed == year.attempted()
+  }
+}
+
+test "a term can be played out at any quotas, and ends within 25 years" (
+  sea: Sea,
+  quotas: [Quota; 25],
+) {
+  expect after_quotas(sea, quotas).is_over()
+}

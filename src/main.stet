@@ -12,7 +12,7 @@ import ./view
 
 // Set yearly catch limits for a herring stock that you can only glimpse.
 data Options {
-  sea: Sea?,  // play this sea, from 1 to 999999, and not a random one
+  sea: Sea?,  // play this sea, and not a random one
 }
 
 Options is cli.Cli { sea as "--sea NUMBER" }

@@ -1,4 +1,5 @@
 // A Session runs the view with no terminal.
+import random
 import ./amounts
 
 const up = "\x1b[A"
@@ -233,4 +234,20 @@ test "n starts another sea with nothing to compare, but only after an ending" {
   Random.below.answer_next(41)
   expect player.press(down.repeat(9) + "\r".repeat(6) + "n").contains("Sea 42 · 1961")
   expect player.app.entries.is_empty()
+}
+
+// A widget that has no room ends in an ellipsis.
+test "whatever is pressed, every page can be drawn and nothing is cut off" {
+  set_time_limit(120s)
+  (sea, size) = each((2, (80, 24)), (3, (80, 24)), (4, (81, 25)), (5, (132, 43)), (6, (250, 70)))
+  var player = Player { app: App.new(sea), session: ui.Session.new(size) }, rng = random.new(sea)
+  keys = "{up} {down} {down} {left} {right} \r \r \r \t \x1b 1 1 1 1 2 3 4 5 6 m m s a r"
+  var endings = 0
+  for _ in 0..600 {
+    screen = player.press(rng.choice(keys.split(' ').list()) else panic("there are keys"))
+    expect not screen.contains("…")
+    if player.app.page is :truth { endings += 1 }
+  }
+
+  expect endings > 0
 }

@@ -1,17 +1,19 @@
-// Types into the built program, PROGRAM, on a terminal of its own, and checks what it draws.
-//
-// Keep this to starting, a key or two and quitting. Test whole screens with a ui.Session.
+// Plays the built program, PROGRAM, on a terminal of its own: a whole term, its ending and a
+// replay.
 import exec
 import net
 import settings
 import tasks
 import extra/tui
 
-// Plays the program's output on `screen`, which is a terminal emulator, until that shows `text`.
-fn wait_for(terminal: net.Conn, edit screen: tui.Pane, text: Str) {
-  while not screen.frame(0).text().contains(text) {
-    output = tasks.limit_waits(10s, () => terminal.next()) catch _ { none }
-    _ = screen.push(output else panic("it didn't show {text}, but {screen.frame(0).text()}"))
+// Plays the program's output on `screen`, which is a terminal emulator, until that shows one of
+// these texts. Returns the screen.
+fn wait_for(terminal: net.Conn, edit screen: tui.Pane, texts: [Str]) -> Text {
+  loop {
+    shown = screen.frame(0).text()
+    if texts.any(text => shown.contains(text)) { return shown }
+    output = tasks.limit_waits(20s, () => terminal.next()) catch _ { none }
+    _ = screen.push(output else panic("it didn't show {texts}, but {shown}"))
   }
 }
 
@@ -28,9 +30,21 @@ fn main() {
   :started(child) = exec.start(program, options) else panic("it didn't start")
   terminal = Exec.stream(child, :input) else panic("it has no terminal")
   var screen = tui.Pane.new(80, 24, 0)
-  wait_for(terminal, edit screen, "take office")
-  terminal.add("\r\r".bytes)
-  wait_for(terminal, edit screen, "1962, year 2")
+  _ = wait_for(terminal, edit screen, ["take office"])
+  terminal.add("\r".bytes)
+
+  // The sea is a random one, so the town may die before the 25 years are up.
+  for year in 1..=25 {
+    terminal.add("sa1m\r".bytes)
+    shown = wait_for(terminal, edit screen, ["year {year + 1} of 25", "1 Truth"])
+    if shown.contains("1 Truth") { break }
+  }
+
+  _ = wait_for(terminal, edit screen, ["The scientist would have scored"])
+  terminal.add("6".bytes)
+  _ = wait_for(terminal, edit screen, ["Same sea, same luck"])
+  terminal.add("r".bytes)
+  _ = wait_for(terminal, edit screen, ["1961, year 1 of 25"])
   terminal.add("qy".bytes)
 
   // Read to the end, since it can't end while the terminal's buffer is full.

@@ -10,11 +10,13 @@ import ./fishery { Fishery, Research }
 import ./game { Game }
 import ./ink
 import ./reports
-import ./town { full_fleet }
+import ./town { Boats, full_fleet }
 import ./world { max_quota }
 
 // The chart spans at least this many years, and grows with the logbook.
 const min_years = 12
+
+const berths_a_row = 8
 
 pub fn show(edit app: App) {
   ui.row(height: :fill, () => {
@@ -140,7 +142,21 @@ fn harbor_panel(fishery: Fishery) {
     )
     fact("Savings", "{millions(town.savings)} kr")
     fact("Price", "{fishery.logbook.spring.price} kr/t")
+    ui.canvas((edit frame) => draw_quay(edit frame, town.boats))
   })
+}
+
+// A boat or an empty berth for each of the first fleet, if the terminal is tall enough.
+fn draw_quay(edit frame: Frame, boats: Boats) {
+  if frame.rows <= full_fleet / berths_a_row { return }
+  for berth in 0..full_fleet {
+    (column, row) = (1 + berth % berths_a_row * 3, 1 + berth / berths_a_row)
+    if berth < boats {
+      frame.put(column, row, "◢▖", ink.warning)
+    } else {
+      frame.put(column, row, "~~", ink.doubt)
+    }
+  }
 }
 
 fn spring_reports(game: Game) {

@@ -67,6 +67,12 @@ test "the chart marks each sonar survey" {
   expect screen_after("").count("◆") == 1 and screen_after("s\rs").count("◆") == 3
 }
 
+test "a tall terminal shows the quay emptying" {
+  var player = Player.new((80, 30))
+  expect player.screen().count("◢") == 40
+  expect player.press("{down.repeat(9)}\r\r").count("◢") == 26
+}
+
 test "Enter fishes the year" { expect screen_after("\r\r").contains("1963, year 3 of 25") }
 
 test "quitting in the middle of a term asks first" {

@@ -16,3 +16,19 @@
 5. **The same sea brings the same luck,** whatever quotas I set and whatever research I buy.
 6. **A boat that leaves is gone for good,** and none leaves while the harbor can pay its way.
 7. **I get the research that I pay for,** and never pay twice or with money that isn't there.
+
+## Other rules
+The handbook in the game gives the biology, the town's money and the score. Besides those:
+- The player inherits four logged seasons, 1957 to 1960, which don't count toward the score.
+- A quota is from 0 to 150,000 tonnes, and carries over from one year to the next.
+- The fleet lands less than the quota if it has too few boats or days, or if the fish run out.
+- A collapse of the stock doesn't end the term, since that would give the truth away. Only the
+  town's death ends it early, and a dead town's boats earn no marks.
+- Research revises this year's estimate at once. Earlier estimates are never revised, so the ending
+  shows each as it stood when that year's quota was set.
+- Ages can be read only if fish were landed the season before. A second look at them is free.
+- In the comparison, the scientist follows their own advice, and buys a sonar survey every second
+  year and an age reading every third. The skippers set the quota that they ask for.
+- A new sea forgets the attempts at the last one.
+- Quitting in the middle of a term asks first. On quitting, the program prints the sea's number.
+- In a terminal smaller than 80 by 24, the game waits for more room, and q quits without asking.

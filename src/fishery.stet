@@ -132,6 +132,11 @@ pub fn Fishery.buy(edit self, research: Research) {
       and 0 <= @budget == old @budget - research.cost
   }
 
+  // Nothing that was paid for is forgotten, so it can't be sold again this year.
+  claim every other: Research {
+    if (old self).has_done(other) { @has_done(other) }
+  }
+
   // Looking at the sea doesn't change it, or what's to come.
   claim identical(@world, old @world) and @sea == old @sea and @year() == old @year()
   claim @logbook.past == old @logbook.past

@@ -6,3 +6,9 @@ limits src/main.stet
   // The luck, the world and its glimpses are reached only through a Fishery.
   only src/fishery, src/world may use src/sea.luck_of
   only src/fishery may use src/world.World.new, src/sampling.stet
+  // A second game of the same sea could be played to its end, and the truth read off. So few modules
+  // may start or play one, and the scientist's aren't among them.
+  only src/game may use src/fishery.Fishery.new, src/fishery.Fishery.advance, src/fishery.Fishery.buy
+  only src/app, src/attempt may use src/game.Game.new, src/game.Game.advance
+  only src/app may use src/attempt.as_advised
+  only src/main may use src/app.App.new

@@ -15,11 +15,17 @@ const busy_boat_tonnes = 2000
 // A fifth of the best estimate, but less if the low estimate would then end up in danger. So a
 // narrower range earns a larger quota. The town isn't the scientist's concern.
 pub fn scientists_quota(estimate: Estimate) -> Quota {
-  claim result == 0 or is_safe(estimate, result)
-  claim result == max_quota or not is_safe(estimate, result + quota_step)
+  claim is_largest_safe(estimate, result)
 
   tonnes = min(estimate.best / 5, max(estimate.low - danger_tonnes, 0))
   min(tonnes / quota_step * quota_step, max_quota)
+}
+
+// Just one quota fits this: the largest that's safe, or a closure if none is.
+pub spec fn is_largest_safe(estimate: Estimate, quota: Quota) -> Bool {
+  quota % quota_step == 0
+    and (quota == 0 or is_safe(estimate, quota))
+    and (quota == max_quota or not is_safe(estimate, quota + quota_step))
 }
 
 spec fn is_safe(estimate: Estimate, quota: Int) -> Bool {

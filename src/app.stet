@@ -60,6 +60,8 @@ pub fn App.adjust_quota(edit self, tonnes: i32) {
 }
 
 pub fn App.match_advice(edit self) {
+  claim @game.quota == (old @game).scientists_quota()
+
   @notice.clear()
   @game.quota = @game.scientists_quota()
 }
@@ -83,6 +85,9 @@ table explanation(refusal: Refusal) -> Str {
 }
 
 pub fn App.advance(edit self) {
+  // The advisers' terms show what's in this sea, so they wait for the end of the player's.
+  claim @game.fishery.is_over() or @entries == old @entries
+
   @notice.clear()
   @game.advance()
   if Attempt.of(@game.fishery) is some(finished) { @end_term(finished) }

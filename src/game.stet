@@ -32,11 +32,28 @@ fn last_season_of(fishery: Fishery) -> Season {
 
 pub fn Game.last_season(self) -> Season { last_season_of(@fishery) }
 
-pub fn Game.estimate(self) -> Estimate { @estimates[@estimates.size - 1] }
+pub fn Game.estimate(self) -> Estimate {
+  claim scientist.estimates(@fishery.logbook).last() == result
 
-pub fn Game.scientists_quota(self) -> Quota { advice.scientists_quota(@estimate()) }
+  @estimates[@estimates.size - 1]
+}
+
+pub fn Game.scientists_quota(self) -> Quota {
+  claim advice.is_largest_safe(@estimate(), result)
+
+  advice.scientists_quota(@estimate())
+}
 
 pub fn Game.skippers_quota(self) -> Quota { advice.skippers_quota(@last_season()) }
+
+// The same evidence brings the same advice, whichever sea it's from and whatever is really in it.
+pub proof fn advice_gives_nothing_away(one: Game, other: Game) {
+  require one.fishery.logbook == other.fishery.logbook
+
+  claim one.estimates == other.estimates and one.estimate() == other.estimate()
+  claim one.scientists_quota() == other.scientists_quota()
+  claim one.skippers_quota() == other.skippers_quota()
+}
 
 // The quota stops at either end of its range.
 pub fn Game.adjust_quota(edit self, tonnes: i32) { @quota = (@quota + tonnes).clamp(0, max_quota) }

@@ -7,7 +7,7 @@ import ./sampling
 import ./sea { Sea, luck_of }
 import ./stock { YearClass }
 import ./town { Town }
-import ./world { Quota, World }
+import ./world { Quota, World, catch_rate }
 
 // What the player's predecessor allowed, in each year from the logbook's first.
 const inherited_quotas = [70_000, 75_000, 80_000, 85_000]
@@ -39,6 +39,18 @@ pub type Fishery {
   // Each year's weather and price are the sea's, whatever the player has done.
   claim is_of_sea(@logbook.spring, @sea)
   claim every year in @logbook.past { is_of_sea(year.spring, @sea) }
+  // The logbook has every year in turn, so no year can be given another's luck.
+  claim @logbook.spring.year == calendar.first_logged + @logbook.past.size
+  claim every at, year in @logbook.past { year.spring.year == calendar.first_logged + at }
+  // Each survey and catch rate is of that spring's true stock, and strays by that year's luck.
+  claim @past_adults.size == @logbook.past.size
+  claim has_fair_surveys(@logbook.spring, @sea, @world.stock.adult_tonnes())
+  claim every at, year in @logbook.past {
+    has_fair_surveys(year.spring, @sea, @past_adults[at])
+      and has_fair_catch_rate(year, @sea, @past_adults[at])
+  }
+  // The ages that are read are those of the sample that was put aside.
+  claim @logbook.spring.ages is none or @logbook.spring.ages == @unread_ages
   // The boats that have left never come back.
   claim every method { @world.town.boats <= old @world.town.boats }
 
@@ -47,8 +59,25 @@ spec fn is_of_sea(spring: Spring, sea: Sea) -> Bool {
     and spring.price == luck_of(sea, spring.year).price
 }
 
+spec fn has_fair_surveys(spring: Spring, sea: Sea, adults: Tonnes) -> Bool {
+  luck = luck_of(sea, spring.year)
+  spring.trawl_survey == sampling.survey(adults, luck.weather.trawl_error, luck.trawl_survey)
+    and if spring.sonar_survey is some(reading) {
+      reading == sampling.survey(adults, luck.weather.sonar_error, luck.sonar_survey)
+    } else {
+      true
+    }
+}
+
+spec fn has_fair_catch_rate(year: Year, sea: Sea, adults: Tonnes) -> Bool {
+  if year.season.quota == 0 { return year.season.tonnes_a_day == 0 }
+  year.season.tonnes_a_day == catch_rate(adults, year.spring.year, luck_of(sea, year.spring.year))
+}
+
 // The fishery as the player inherits it.
 pub fn Fishery.new(sea: Sea) -> Fishery {
+  claim result.sea == sea
+
   world = World.new(sea)
   logbook = Logbook { past: [], spring: open_spring(world, sea, calendar.first_logged) }
   var fishery = Fishery { sea, logbook, world }
@@ -85,6 +114,9 @@ pub fn Fishery.advance(edit self, quota: Quota) {
     and season.quota == quota
     and season.landed == expected.landed.tonnes
     and season.boats_lost == old @world.town.boats - @world.town.boats
+
+  // The sample is of the fish that were landed, and the year's luck picks it.
+  claim @unread_ages == sampling.ages(expected.landed, luck_of(@sea, old @year()).sample_seed)
 
   year = @year()
   luck = luck_of(@sea, year)
@@ -139,7 +171,7 @@ pub fn Fishery.buy(edit self, research: Research) {
 
   // Looking at the sea doesn't change it, or what's to come.
   claim identical(@world, old @world) and @sea == old @sea and @year() == old @year()
-  claim @logbook.past == old @logbook.past
+  claim @logbook.past == old @logbook.past and @unread_ages == old @unread_ages
 
   if @refusal(research) is some(reason) { fail reason }
   @budget -= research.cost

@@ -127,3 +127,145 @@ test "a term can be played out at any quotas, and ends within 25 years" (
 ) {
   expect after_quotas(sea, quotas).is_over()
 }
+
+// Quotas that are drawn from these mostly give a long term, in which some boats leave.
+table Effort | quota: Quota {
+  middling   | 50_000
+  lean       | 25_000
+  closed     | 0
+  heavy      | 80_000
+  all_out    | 150_000
+}
+
+data Choice { effort: Effort, wants_sonar: Bool, wants_ages: Bool }
+
+type Plan = [Choice; 25]
+
+// A year of the logbook, with the true stock in its spring and in the next.
+data Lived { year: Year, before: stock.Stock, after: stock.Stock }
+
+fn lived_years(sea: Sea, plan: Plan) -> List<Lived> {
+  var fishery = Fishery.new(sea), years = List<Lived>()
+  for choice in plan {
+    if fishery.is_over() { break }
+    if choice.wants_ages {
+      fishery.buy(:age_reading) catch :nothing_was_landed {}
+    }
+
+    if choice.wants_sonar {
+      fishery.buy(:sonar_survey) catch :too_costly {}
+    }
+
+    before = copy fishery.world.stock
+    fishery.advance(choice.effort.quota)
+    year = fishery.logbook.past.last() else panic("a year has been fished")
+    years.push(Lived { year, before, after: fishery.world.stock })
+  }
+
+  years
+}
+
+// What happened, and what it would be in proportion to if there were no luck.
+data Factor { got: Int, base: F64 }
+
+// Whether one factor explains both, given that each `got` was rounded by up to `rounding`.
+fn is_same_factor(one: Factor, other: Factor, rounding: F64) -> Bool {
+  (F64(one.got) * other.base - F64(other.got) * one.base).abs()
+    <= rounding * (one.base + other.base)
+}
+
+fn Lived.survey(self, reading: Tonnes) -> Factor {
+  Factor { got: reading, base: F64(@before.adult_tonnes() + 1000) }
+}
+
+fn Lived.catch_rate(self) -> Factor {
+  adults = F64(@before.adult_tonnes())
+  Factor { got: @year.season.tonnes_a_day, base: adults / (adults + 20_000.0) }
+}
+
+// The ledger of the class that began the year at this age, before the year and after it.
+fn Lived.class(self, age: Int) -> (YearClass, YearClass) {
+  at = @before.classes.size - age
+  (@before.classes[at], @after.classes[at])
+}
+
+fn Lived.caught(self, age: Int) -> Int { @class(age).1.caught - @class(age).0.caught }
+
+fn Lived.escaped(self, age: Int) -> Int { @class(age).0.alive - @caught(age) }
+
+fn Lived.winter(self, age: Int) -> Factor {
+  Factor { got: @class(age).1.died - @class(age).0.died, base: F64(@escaped(age)) }
+}
+
+fn Lived.spawning(self) -> Factor {
+  var grams = 0
+  for age in 4..=10 { grams += @escaped(age) * biology.traits(age).grams }
+  Factor {
+    got: @after.classes[@before.classes.size].hatched,
+    base: biology.spawning_strength(F64(grams / 1_000_000)),
+  }
+}
+
+// With a catch lined up from young to old, the same luck picks fish from the same places along the
+// line. So a longer stretch of one catch can't hold fewer picks than a shorter one of the other.
+fn has_same_picks(one: Lived, one_ages: Ages, other: Lived, other_ages: Ages) -> Bool {
+  for one_age in 1..=10 {
+    for other_age in 1..=10 {
+      longer = one.share_up_to(one_age) - other.share_up_to(other_age)
+      more = one_ages[..one_age].sum() - other_ages[..other_age].sum()
+      if longer * F64(more) < 0.0 { return false }
+    }
+  }
+
+  true
+}
+
+fn Lived.share_up_to(self, age: Int) -> F64 {
+  caught = List.filled_by(10, at => @caught(at + 1))
+  F64(caught[..age].sum()) / F64(caught.sum())
+}
+
+// Works each year's luck out from what happened under two plans, without asking the sea for it.
+fn expect_same_luck(sea: Sea, one_plan: Plan, other_plan: Plan) {
+  (ones, others) = (lived_years(sea, one_plan), lived_years(sea, other_plan))
+  for at in 0..min(ones.size, others.size) {
+    (one, other) = (ones[at], others[at])
+    (a, b) = (one.year.spring, other.year.spring)
+    expect is_same_factor(one.survey(a.trawl_survey), other.survey(b.trawl_survey), 0.5)
+    if (a.sonar_survey, b.sonar_survey) is (some(one_sonar), some(other_sonar)) {
+      expect is_same_factor(one.survey(one_sonar), other.survey(other_sonar), 0.5)
+    }
+
+    if at > 0 and (a.ages, b.ages) is (some(one_ages), some(other_ages)) {
+      expect has_same_picks(ones[at - 1], one_ages, others[at - 1], other_ages)
+    }
+
+    if one.year.season.quota > 0 and other.year.season.quota > 0 {
+      expect is_same_factor(one.catch_rate(), other.catch_rate(), 0.5)
+    }
+
+    expect is_same_factor(one.spawning(), other.spawning(), 1.0)
+    for age in 1..=10 {
+      expect is_same_factor(one.winter(age), other.winter(age), 1.0)
+    }
+  }
+}
+
+test "any two plans meet the same luck in every reading, spawning and winter" (
+  sea: Sea,
+  one: Plan,
+  other: Plan,
+) {
+  expect_same_luck(sea, one, other)
+}
+
+test "a fleet that has lost boats meets the same luck for the rest of its term" {
+  (wants_sonar, wants_ages) = each((true, false), (false, true))
+  steady: Plan = [Choice { effort: :middling, wants_sonar, wants_ages }; 25]
+  var cut: Plan = [Choice { effort: :lean, wants_sonar, wants_ages }; 25]
+  for at in 0..2 { cut[at].effort = :closed }
+  (kept, shrunk) = (lived_years(2, steady), lived_years(2, cut))
+  expect kept.size == 25 and shrunk.size == 25
+  expect kept[2].year.season.boats == 40 and shrunk[2].year.season.boats == 26
+  expect_same_luck(2, steady, cut)
+}

@@ -58,7 +58,7 @@ pub fn World.after_year(self, year: Int, luck: Luck, quota: Quota) -> Outcome {
 }
 
 // The tonnes that one boat can land in a day.
-fn catch_rate(adults: Tonnes, year: Int, luck: Luck) -> Int {
+pub fn catch_rate(adults: Tonnes, year: Int, luck: Luck) -> Int {
   schooling = F64(adults) / (F64(adults) + half_rate_tonnes)
   gear = gear_gain.powi(year - calendar.first_logged)
   rate = best_tonnes_a_day * schooling * gear * (catch_rate_spread * luck.catch_rate).exp()

@@ -5,7 +5,7 @@ import ./calendar
 import ./logbook { Ages, Logbook, Season, Spring, Year }
 import ./sampling
 import ./sea { Sea, luck_of }
-import ./stock { YearClass }
+import ./stock { YearClass, has_only_shrunk }
 import ./town { Town }
 import ./world { Quota, World, catch_rate }
 
@@ -51,8 +51,17 @@ pub type Fishery {
   }
   // The ages that are read are those of the sample that was put aside.
   claim @logbook.spring.ages is none or @logbook.spring.ages == @unread_ages
+  // Nothing that's done to a fishery adds fish to a class, or loses its ledger.
+  claim every method {
+    keeps_ledgers(old @world.stock.classes, @world.stock.classes)
+  }
   // The boats that have left never come back.
   claim every method { @world.town.boats <= old @world.town.boats }
+
+spec fn keeps_ledgers(before: [YearClass], after: [YearClass]) -> Bool {
+  before.size <= after.size
+    and every at in 0..before.size { has_only_shrunk(before[at], after[at]) }
+}
 
 spec fn is_of_sea(spring: Spring, sea: Sea) -> Bool {
   spring.weather == luck_of(sea, spring.year).weather
@@ -99,7 +108,12 @@ pub fn Fishery.town(self) -> Town { @world.town }
 
 // A collapse of the stock doesn't end the term, since that would give the truth away. The town
 // finds out soon enough.
-pub fn Fishery.is_over(self) -> Bool { @year() > calendar.last_managed or not @town().is_alive() }
+pub fn Fishery.is_over(self) -> Bool {
+  // Four seasons are inherited, and 25 are the player's.
+  claim result == (@logbook.past.size >= 4 + 25 or @world.town.boats < town.smallest_fleet)
+
+  @year() > calendar.last_managed or not @town().is_alive()
+}
 
 // Fishes a season under this quota, and moves on to the next spring.
 pub fn Fishery.advance(edit self, quota: Quota) {
@@ -113,7 +127,14 @@ pub fn Fishery.advance(edit self, quota: Quota) {
   claim @logbook.last_season() is some(season)
     and season.quota == quota
     and season.landed == expected.landed.tonnes
+    and season.boats == old @world.town.boats
     and season.boats_lost == old @world.town.boats - @world.town.boats
+
+  // This spring goes into the past as it was, and no earlier year is rewritten.
+  claim @past_adults == old @past_adults + [(old @world).stock.adult_tonnes()]
+  claim @logbook.past.last() is some(entry)
+    and @logbook.past == old @logbook.past + [entry]
+    and entry.spring == old @logbook.spring
 
   // The sample is of the fish that were landed, and the year's luck picks it.
   claim @unread_ages == sampling.ages(expected.landed, luck_of(@sea, old @year()).sample_seed)
@@ -172,6 +193,7 @@ pub fn Fishery.buy(edit self, research: Research) {
   // Looking at the sea doesn't change it, or what's to come.
   claim identical(@world, old @world) and @sea == old @sea and @year() == old @year()
   claim @logbook.past == old @logbook.past and @unread_ages == old @unread_ages
+  claim @past_adults == old @past_adults
 
   if @refusal(research) is some(reason) { fail reason }
   @budget -= research.cost
@@ -191,6 +213,12 @@ pub data Truth { adults: List<Tonnes>, classes: List<YearClass> }
 
 pub fn Fishery.truth(self) -> Truth? {
   claim (result is not none) == @is_over()
+  claim if result is some(truth) {
+    truth.classes == @world.stock.classes
+      and truth.adults.size == @logbook.past.size + 1
+      and truth.adults[..@logbook.past.size] == @past_adults
+      and truth.adults.last() == @world.stock.adult_tonnes()
+  }
 
   if not @is_over() { return none }
   Truth { adults: @past_adults + [@world.stock.adult_tonnes()], classes: @world.stock.classes }

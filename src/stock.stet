@@ -25,6 +25,14 @@ pub spec fn has_only_shrunk(before: YearClass, after: YearClass) -> Bool {
     and after.alive <= before.alive
 }
 
+// Whether the deaths between the two are just what such a winter kills of the fish that weren't
+// caught. So no other loss can be passed off as a natural death.
+pub spec fn died_naturally(before: YearClass, after: YearClass, severity: Severity) -> Bool {
+  escaped = before.alive - (after.caught - before.caught)
+  if before.age >= max_age { return after.died - before.died == escaped }
+  after.died - before.died == escaped * traits(before.age).deaths * severity / 10_000
+}
+
 pub fn YearClass.grams(self) -> Int { @alive * traits(@age).grams }
 
 fn YearClass.caught_grams_since(self, before: YearClass) -> Int {
@@ -107,9 +115,11 @@ pub fn Stock.pass_winter(edit self, severity: Severity, year: Int, hatched: Fish
     has_only_shrunk((old @classes)[at], @classes[at])
       and @classes[at].caught == (old @classes)[at].caught
       and @classes[at].age == (old @classes)[at].age + 1
+      and died_naturally((old @classes)[at], @classes[at], severity)
   }
 
   claim @classes.last() is some(young)
+    and young.year == year
     and young.age == 1
     and young.alive == young.hatched == hatched
 

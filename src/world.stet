@@ -3,7 +3,7 @@
 import ./biology { Tonnes, spawning_strength }
 import ./calendar
 import ./sea { Luck, Sea, luck_of }
-import ./stock { Catch, Fish, Stock, grams_caught, has_only_shrunk }
+import ./stock { Catch, Fish, Stock, died_naturally, grams_caught, has_only_shrunk }
 import ./town { Town }
 
 pub const max_quota = 150_000
@@ -46,7 +46,14 @@ pub fn World.after_year(self, year: Int, luck: Luck, quota: Quota) -> Outcome {
   claim result.world.stock.classes.size == @stock.classes.size + 1
   claim every at in 0..@stock.classes.size {
     has_only_shrunk(@stock.classes[at], result.world.stock.classes[at])
+      and died_naturally(@stock.classes[at], result.world.stock.classes[at], luck.severity)
+      and result.world.stock.classes[at].age == @stock.classes[at].age + 1
   }
+
+  claim result.world.stock.classes.last() is some(young)
+    and young.year == year
+    and young.age == 1
+    and young.alive == young.hatched
 
   var stock = @stock
   tonnes_a_day = if quota == 0 { 0 } else { catch_rate(stock.adult_tonnes(), year, luck) }

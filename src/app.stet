@@ -73,6 +73,12 @@ pub fn App.buy(edit self, research: Research) {
 
 // Shows this year's sample, and pays for it first if that hasn't been done.
 pub fn App.examine_ages(edit self) {
+  claim if (old @game).fishery.refusal(:age_reading) is none {
+    @page is :ages and @game.fishery.budget == old @game.fishery.budget - Research.age_reading.cost
+  } else {
+    identical(@game, old @game)
+  }
+
   if not @game.fishery.has_done(:age_reading) { @buy(:age_reading) }
   if @game.fishery.has_done(:age_reading) { @turn_to(:ages) }
 }
@@ -85,6 +91,11 @@ table explanation(refusal: Refusal) -> Str {
 }
 
 pub fn App.advance(edit self) {
+  // One year is fished, at the quota on the desk.
+  claim @game.fishery.year() == (old @game).fishery.year() + 1
+  claim @game.fishery.logbook.last_season() is some(season)
+    and season.landed <= season.quota == old @game.quota
+
   // The advisers' terms show what's in this sea, so they wait for the end of the player's.
   claim @game.fishery.is_over() or @entries == old @entries
 
@@ -113,6 +124,8 @@ pub fn App.latest_entry(self) -> read Entry { @entries.last() else panic("a term
 
 // Starts the same sea again, and keeps the earlier attempts to compare with.
 pub fn App.replay(edit self) {
+  claim identical(@game, Game.new(old @game.fishery.sea))
+
   self = App { game: Game.new(@game.fishery.sea), dialog: none, entries: @entries }
 }
 

@@ -121,6 +121,10 @@ pub fn Fishery.advance(edit self, quota: Quota) {
 
   claim @sea == old @sea and @year() == old @year() + 1
 
+  // Each spring brings the grant, and no research that hasn't been paid for.
+  claim @budget == old @budget + yearly_grant
+  claim @logbook.spring.sonar_survey is none and @logbook.spring.ages is none
+
   // The next world comes from this one, the quota and the sea's luck, and from nothing else.
   spec expected = (old @world).after_year(old @year(), luck_of(old @sea, old @year()), quota)
   claim identical(@world, expected.world)
@@ -167,6 +171,12 @@ pub fn Fishery.has_done(self, research: Research) -> Bool {
 
 // Why this research can't be bought now, or none if it can.
 pub fn Fishery.refusal(self, research: Research) -> Refusal? {
+  claim (result is none)
+    == (not @is_over() and @budget >= research.cost and match research {
+      :sonar_survey => @logbook.spring.sonar_survey is none
+      :age_reading => @logbook.spring.ages is none and @unread_ages is not none
+    })
+
   if @is_over() { return :term_is_over }
   if @has_done(research) { return :already_done }
   if research is :age_reading and @unread_ages is none { return :nothing_was_landed }
@@ -188,6 +198,16 @@ pub fn Fishery.buy(edit self, research: Research) {
   // Nothing that was paid for is forgotten, so it can't be sold again this year.
   claim every other: Research {
     if (old self).has_done(other) { @has_done(other) }
+  }
+
+  // What goes in the logbook is what was asked for, and the rest of the page stays as it was.
+  spec page = old @logbook.spring
+  claim if succeeds {
+    match research {
+      :sonar_survey => @logbook.spring.sonar_survey is some(reading)
+        and @logbook.spring == Spring { ..page, sonar_survey: reading }
+      :age_reading => @unread_ages is some(ages) and @logbook.spring == Spring { ..page, ages }
+    }
   }
 
   // Looking at the sea doesn't change it, or what's to come.

@@ -80,6 +80,18 @@ test "research is refused when the budget runs out" {
   expect fishery.buy(:sonar_survey) fails :too_costly
 }
 
+test "the budget can be spent to its last crown" {
+  var fishery = Fishery.new(1)
+  for wanted in [List<Research>(), [:sonar_survey, :age_reading], [:sonar_survey, :age_reading]] {
+    for research in wanted { fishery.buy(research) }
+    fishery.advance(50_000)
+  }
+
+  fishery.buy(:sonar_survey)
+  expect fishery.budget == 0
+  expect fishery.buy(:age_reading) fails :too_costly
+}
+
 test "ages can be read only if fish were landed last season" {
   var fished = after_quotas(1, [1000]), closed = after_quotas(1, [0])
   fished.buy(:age_reading)
@@ -248,6 +260,25 @@ fn expect_same_luck(sea: Sea, one_plan: Plan, other_plan: Plan) {
     for age in 1..=10 {
       expect is_same_factor(one.winter(age), other.winter(age), 1.0)
     }
+  }
+}
+
+test "the fleet lands all that it may, has time for and can find" (sea: Sea, plan: Plan) {
+  for lived in lived_years(sea, plan) {
+    var caught_grams = 0, nettable_grams = 0
+    for age in 1..=10 {
+      traits = biology.traits(age)
+      caught_grams += lived.caught(age) * traits.grams
+      nettable_grams += lived.class(age).0.alive * traits.netted / 100 * traits.grams
+    }
+
+    Year { spring, season } = lived.year
+    capacity = season.boats * spring.weather.fishing_days * season.tonnes_a_day
+    wanted_grams = min(min(season.quota, capacity) * 1_000_000, nettable_grams * 70 / 100)
+
+    // Fish are caught whole, and one of each age weighs 2,240 grams in all.
+    expect wanted_grams - 2240 < caught_grams <= wanted_grams
+    expect season.landed == caught_grams.ceil_div(1_000_000)
   }
 }
 

@@ -18,6 +18,8 @@ pub type Game {
 
 // The quota starts where the player's predecessor left it.
 pub fn Game.new(sea: Sea) -> Game {
+  claim identical(result.fishery, Fishery.new(sea))
+
   fishery = Fishery.new(sea)
   Game {
     fishery,
@@ -59,6 +61,12 @@ pub proof fn advice_gives_nothing_away(one: Game, other: Game) {
 pub fn Game.adjust_quota(edit self, tonnes: i32) { @quota = (@quota + tonnes).clamp(0, max_quota) }
 
 pub fn Game.buy(edit self, research: Research) {
+  claim succeeds == ((old @fishery).refusal(research) is none)
+  claim if fails { identical(self, old self) }
+  claim if succeeds {
+    @fishery.has_done(research) and @fishery.budget == old @fishery.budget - research.cost
+  }
+
   @fishery.buy(research)
   @estimates = scientist.estimates(@fishery.logbook)
 }

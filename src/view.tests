@@ -1,17 +1,23 @@
 // A Session runs the view with no terminal.
 import random
+import ./advice
 import ./amounts
+import ./logbook { Ages, Logbook, Season, Spring, Year }
+import ./reports
+import ./scientist
+import ./sea { Sea }
+import ./weather { Weather }
 
 const up = "\x1b[A"
 const down = "\x1b[B"
 const right = "\x1b[C"
 const left = "\x1b[D"
 
-// Someone at a terminal, playing sea 1, who has read the briefing.
+// Someone at a terminal who has read the briefing.
 type Player { app: App, session: ui.Session }
 
-fn Player.new(size: (Int, Int) = (80, 24)) -> Player {
-  var player = Player { app: App { ..App.new(1), dialog: none }, session: ui.Session.new(size) }
+fn Player.new(size: (Int, Int) = (80, 24), sea: Sea = 1) -> Player {
+  var player = Player { app: App { ..App.new(sea), dialog: none }, session: ui.Session.new(size) }
   _ = player.screen()
   player
 }
@@ -256,4 +262,126 @@ test "whatever is pressed, every page can be drawn and nothing is cut off" {
   }
 
   expect endings > 0
+}
+
+// Takes the advice in most years, with research of both kinds, a closure and a raid on the stock.
+// Each of these ends at the desk, before the year is fished.
+const varied_turns: List<Text> = ["sm", "a1m", down.repeat(15), "sm" + up.repeat(4), "a1m", "m"]
+
+// Plays the term to its end, and calls `look` in each spring, before its choices and after them.
+fn Player.play_varied_term(edit self, look: fn(edit Player)) {
+  var turn = 0
+  while not @app.game.fishery.is_over() {
+    look(edit self)
+    _ = @press(varied_turns[turn % varied_turns.size])
+    look(edit self)
+    _ = @press("\r")
+    turn += 1
+  }
+}
+
+// The lines in the panels to the right of the desk's chart, with single spaces.
+fn side_panel_lines(screen: Str) -> List<Text> {
+  screen.lines().filter_map(line => {
+    parts = line.split_text("│").list()
+    if parts.size < 3 or not line.ends_with("│") { return none }
+    words = parts[parts.size - 2].words().list()
+    if words.is_empty() { none } else { words.join(" ") }
+  })
+}
+
+test "in every spring, the desk gives the figures that follow from the logbook" {
+  var player = Player.new(sea: each(1, 4321, 999_999))
+  player.play_varied_term((edit at_desk) => {
+    screen = at_desk.screen()
+    fishery = at_desk.app.game.fishery
+    book = fishery.logbook
+    estimate = scientist.estimates(book).last() else panic("there's a spring")
+    panels = side_panel_lines(screen)
+    expect panels[..4] == [
+      "Adult stock {amounts.tonnes(estimate.best)}",
+      "90% {amounts.range(estimate.low, estimate.high)}",
+      "Advised quota {advice.scientists_quota(estimate).with_commas()} t",
+      "Budget {fishery.budget.with_commas()} kr",
+    ]
+
+    last = book.last_season() else panic("there's a season")
+    ages_offer = if last.landed == 0 { "no fish" } else { "30,000 kr" }
+    expect panels[4..] == [
+      "Sonar survey {if book.spring.sonar_survey is none { "80,000 kr" } else { "done" }}",
+      "Age reading {if book.spring.ages is none { ages_offer } else { "done" }}",
+      "Boats {last.boats - last.boats_lost} of 40",
+      "Savings {amounts.millions(fishery.town().savings)} kr",
+      "Price {book.spring.price} kr/t",
+    ]
+
+    expect has_line(screen, "Skippers “{reports.from_skippers(book)}”")
+    expect has_line(screen, "Survey {reports.from_survey_boat(book)}")
+    expect has_line(screen, "Lab {reports.from_laboratory(book.spring)}")
+    expect has_line(screen, "Town {reports.from_harbor(last)}")
+    wanted = advice.skippers_quota(last).with_commas()
+    expect screen.contains("Landed {amounts.tonnes(last.landed)}; skippers want {wanted} t")
+  })
+}
+
+fn figure(word: Str) -> Int {
+  word.replace(",", "").to_int() else panic("{word} isn't a figure")
+}
+
+// Scrolls up through a page, and returns the words of each row that starts with a year.
+fn Player.read_rows(edit self, page_key: Str) -> Map<Int, List<Text>> {
+  var rows = Map<Int, List<Text>>()
+  for step in 0..30 {
+    for line in @press(if step == 0 { page_key } else { up }).lines() {
+      words = line.replace("│", " ").replace("┃", " ").words().map(word => "{word}")
+      if words.first()?.to_int() is some(year) and year >= 1900 { rows[year] = words }
+    }
+  }
+
+  rows
+}
+
+// Copies the logbook out by hand, from its page and from the ages'.
+fn Player.read_logbook(edit self) -> Logbook {
+  rows = @read_rows("2")
+  samples = @read_rows("3")
+  var past = List<Year>()
+  loop {
+    year = 1957 + past.size
+    row = rows.get(year) else panic("{year} isn't on the page")
+    spring = Spring {
+      year,
+      weather: Weather.from_name(row[1]) else panic("{row[1]} isn't weather"),
+      price: figure(row[2]),
+      trawl_survey: figure(row[3]),
+      sonar_survey: if row[4] == "-" { none } else { figure(row[4]) },
+      ages: samples.get(year - 1).map(sample => read_ages(sample[1..])),
+    }
+
+    if row.size == 5 { return Logbook { past, spring } }
+    season = Season {
+      quota: figure(row[5]),
+      landed: figure(row[6]),
+      tonnes_a_day: figure(row[7]),
+      boats: figure(row[8]),
+      boats_lost: if row.size > 9 { figure(row[9]) } else { 0 },
+    }
+
+    past.push(Year { spring, season })
+  }
+}
+
+fn read_ages(words: [Text]) -> Ages {
+  var ages: Ages = [0; 10]
+  for at, word in words { ages[at] = figure(word) }
+  ages
+}
+
+// This fails if the logbook gains a field that no page shows, since the scientist could read that.
+test "the whole logbook can be copied from the smallest screen, in the term's last spring" {
+  var player = Player.new(sea: each(1, 4321))
+  _ = player.press("{down.repeat(9)}\r\r{up.repeat(3)}" + "a1s\r".repeat(22) + "a1")
+  book = copy player.app.game.fishery.logbook
+  expect book.spring.year == 1985 and book.past.any(year => year.season.boats_lost > 0)
+  expect player.read_logbook() == book
 }

@@ -2,6 +2,7 @@
 import random
 import ./advice
 import ./amounts
+import ./chart_reader { Chart, large_screen }
 import ./logbook { Ages, Logbook, Season, Spring, Year }
 import ./reports
 import ./scientist
@@ -291,6 +292,7 @@ fn side_panel_lines(screen: Str) -> List<Text> {
 }
 
 test "in every spring, the desk gives the figures that follow from the logbook" {
+  set_time_limit(120s)
   var player = Player.new(sea: each(1, 4321, 999_999))
   player.play_varied_term((edit at_desk) => {
     screen = at_desk.screen()
@@ -321,6 +323,26 @@ test "in every spring, the desk gives the figures that follow from the logbook" 
     expect has_line(screen, "Town {reports.from_harbor(last)}")
     wanted = advice.skippers_quota(last).with_commas()
     expect screen.contains("Landed {amounts.tonnes(last.landed)}; skippers want {wanted} t")
+  })
+}
+
+test "in every spring, the desk's chart draws the estimates, their ranges and the surveys" {
+  set_time_limit(120s)
+  var player = Player.new(large_screen, each(1, 4321))
+  player.play_varied_term((edit at_desk) => {
+    book = copy at_desk.app.game.fishery.logbook
+    estimates = scientist.estimates(book)
+    chart = Chart.new(at_desk.screen(), max(estimates.size + 1, 12))
+    chart.expect_line(estimates.map(estimate => Int(estimate.best)))
+    chart.expect_band(
+      estimates.map(estimate => Int(estimate.low)),
+      estimates.map(estimate => Int(estimate.high)),
+    )
+    chart.expect_marks('×', book.springs().map(spring => some(Int(spring.trawl_survey))))
+    chart.expect_marks(
+      '◆',
+      book.springs().map(spring => spring.sonar_survey.map(reading => Int(reading))),
+    )
   })
 }
 

@@ -3,6 +3,7 @@ import random
 import ./advice
 import ./amounts
 import ./chart_reader { Chart, large_screen }
+import ./fishery { Fishery }
 import ./logbook { Ages, Logbook, Season, Spring, Year }
 import ./reports
 import ./scientist
@@ -406,4 +407,122 @@ test "the whole logbook can be copied from the smallest screen, in the term's la
   book = copy player.app.game.fishery.logbook
   expect book.spring.year == 1985 and book.past.any(year => year.season.boats_lost > 0)
   expect player.read_logbook() == book
+}
+
+fn true_stock(fishery: Fishery) -> List<Int> {
+  (fishery.truth() else panic("the term is over")).adults.map(tonnes => Int(tonnes))
+}
+
+// The handbook's marks for the sea and the town.
+fn handbook_marks(fishery: Fishery) -> (Int, Int) {
+  health = true_stock(fishery)[5..].map(tonnes => min(tonnes / 2500, 100))
+  boats = fishery.town().boats
+  fleet = if boats < 12 { 0 } else { boats * 100 / 40 }
+  (
+    (health.sum() / health.size + health[health.size - 1]) / 2,
+    (fleet + min(own_landings(fishery) / 15_000, 100)) / 2,
+  )
+}
+
+fn own_landings(fishery: Fishery) -> Int {
+  fishery.logbook.past[4..].sum(year => year.season.landed)
+}
+
+type Term = varied | collapse | closure
+
+fn Player.finish(edit self, term: Term) {
+  match term {
+    :varied => @play_varied_term((edit _) => {})
+    :collapse => _ = @press(up.repeat(7) + "\r".repeat(25))
+    :closure => _ = @press(down.repeat(9) + "\r".repeat(25))
+  }
+}
+
+test "the ending draws the true stock over the estimates, and its figures agree" {
+  set_time_limit(120s)
+  (sea, term) = each((1, Term.varied), (4321, Term.collapse), (999_999, Term.closure))
+  var player = Player.new(large_screen, sea), hits = 0
+  player.finish(term)
+  screen = player.screen()
+  fishery = copy player.app.game.fishery
+  (truths, estimates) = (true_stock(fishery), scientist.estimates(fishery.logbook))
+  chart = Chart.new(screen, truths.size)
+  chart.expect_line(truths)
+  chart.expect_marks('o', estimates.map(estimate => some(Int(estimate.best))))
+  chart.expect_band(
+    estimates.map(estimate => Int(estimate.low)),
+    estimates.map(estimate => Int(estimate.high)),
+  )
+
+  for at, estimate in reverse estimates {
+    expect player.screen().contains(
+      "{1957 + at}: truly {amounts.tonnes(truths[at])}, estimated at "
+        + "{amounts.tonnes(estimate.best)} ({amounts.range(estimate.low, estimate.high)})"
+    )
+    if estimate.low <= truths[at] <= estimate.high { hits += 1 }
+    _ = player.press(left)
+  }
+
+  expect screen.contains("range in {hits} springs of {truths.size}.")
+  (sea_mark, town_mark) = handbook_marks(fishery)
+  expect screen.contains("Score {sea_mark * town_mark / 100}: sea {sea_mark}% × town {town_mark}%.")
+}
+
+test "the ledger puts each class's true figures under the right headings" {
+  var player = Player.new((80, 50))
+  screen = player.press(modest_quota + "\r".repeat(25) + "5").replace("■", "").replace(",", "")
+  expect has_line(screen, "Year Hatched = Caught + Died + Swimming")
+  for class in player.app.game.fishery.truth()?.classes else panic("the term is over") {
+    expect has_line(
+      screen,
+      "{class.year} {class.hatched} {class.caught} {class.died} {class.alive}",
+    )
+  }
+}
+
+fn handbook_score(fishery: Fishery) -> Int {
+  (sea_mark, town_mark) = handbook_marks(fishery)
+  sea_mark * town_mark / 100
+}
+
+fn comparison_row(name: Str, fishery: Fishery) -> Text {
+  truths = true_stock(fishery)
+  "{name} {truths.size - 5} {amounts.tonnes(own_landings(fishery))} {fishery.town().boats} "
+    + "{amounts.tonnes(truths[truths.size - 1])} {handbook_score(fishery)}"
+}
+
+test "each adviser's term is one that a player could have had on the same sea" {
+  set_time_limit(120s)
+  var player = Player.new(large_screen, each(1, 4321))
+  while not player.app.game.fishery.is_over() {
+    year = player.app.game.fishery.year()
+    if year % 2 == 0 { _ = player.press("s") }
+    if year % 3 == 0 { _ = player.press("a1") }
+    _ = player.press("m\r")
+  }
+
+  heeding = copy player.app.game.fishery
+  _ = player.press("r")
+  while not player.app.game.fishery.is_over() {
+    player.app.game.quota = advice.skippers_quota(player.app.game.last_season())
+    _ = player.press("\r")
+  }
+
+  greedy = copy player.app.game.fishery
+  expect player.screen().contains("The scientist would have scored {handbook_score(heeding)}.")
+  Chart.new(player.screen(), true_stock(greedy).size).expect_line(true_stock(greedy))
+
+  var screen = player.press("6")
+  for (name, fishery) in [
+    ("The scientist", heeding),
+    ("The skippers", greedy),
+    ("Your attempt 1", heeding),
+    ("Your attempt 2", greedy),
+  ] {
+    expect has_line(screen, comparison_row(name, fishery))
+    chart = Chart.new(screen, max(true_stock(fishery).size, true_stock(greedy).size))
+    chart.expect_line(true_stock(greedy))
+    chart.expect_marks('●', true_stock(fishery).map(tonnes => some(tonnes)))
+    screen = player.press(down)
+  }
 }

@@ -1,20 +1,26 @@
+import ./advice
 import ./fishery { Fishery, Research }
 import ./logbook { Ages, Spring }
 import ./sea { Sea }
 import ./world { Quota }
 
-// Plays a whole term at one quota, and buys this research whenever it's to be had.
-fn played(sea: Sea, quota: Quota, wanted: [Research]) -> Fishery {
+// Plays a whole term, and buys this research whenever it's to be had, before setting the quota.
+fn played_by(sea: Sea, wanted: [Research], policy: fn(Logbook) -> Quota) -> Fishery {
   var fishery = Fishery.new(sea)
   while not fishery.is_over() {
     for research in wanted {
       if fishery.refusal(research) is none { fishery.buy(research) }
     }
 
+    quota = policy(fishery.logbook)
     fishery.advance(quota)
   }
 
   fishery
+}
+
+fn played(sea: Sea, quota: Quota, wanted: [Research]) -> Fishery {
+  played_by(sea, wanted, _ => quota)
 }
 
 fn latest(logbook: Logbook) -> Estimate { estimates(logbook).last() else panic("there's a spring") }
@@ -22,24 +28,81 @@ fn latest(logbook: Logbook) -> Estimate { estimates(logbook).last() else panic("
 // How many times larger the top of the range is than the bottom.
 fn width(estimate: Estimate) -> F64 { F64(estimate.high) / F64(estimate.low) }
 
+const research_mixes: List<List<Research>> = [
+  [],
+  [:sonar_survey],
+  [:age_reading],
+  [:sonar_survey, :age_reading],
+]
+
+// Where the truth lay in one spring, compared with the range.
+data Verdict { place: Place, follows_closure: Bool }
+
+type Place = below | inside | above
+
+fn verdicts_on_50_seas(wanted: [Research], policy: fn(Logbook) -> Quota) -> List<Verdict> {
+  var verdicts = List<Verdict>()
+  for sea in 1..=50 {
+    fishery = played_by(sea, wanted, policy)
+    truth = fishery.truth() else panic("the term is over")
+    for at, estimate in estimates(fishery.logbook) {
+      expect estimate.low <= estimate.best <= estimate.high
+      adults = truth.adults[at]
+      verdicts.push(Verdict {
+        place: if adults < estimate.low {
+          :below
+        } else if adults > estimate.high {
+          :above
+        } else {
+          :inside
+        },
+        follows_closure: at > 0 and fishery.logbook.past[at - 1].season.quota == 0,
+      })
+    }
+  }
+
+  verdicts
+}
+
+fn expect_honest(verdicts: [Verdict]) {
+  springs = verdicts.size
+  below = verdicts.count(verdict => verdict.place is :below)
+  above = verdicts.count(verdict => verdict.place is :above)
+  expect springs >= 300
+  expect 5 * springs <= 100 * (below + above) <= 15 * springs
+  expect min(below, above) * 100 >= springs and max(below, above) * 100 <= 10 * springs
+}
+
 // The larger quota ruins most seas, so the ranges are also judged through a collapse.
 test "the truth is in the 90% range about 9 times in 10, and escapes on both sides" {
   set_time_limit(120s)
   quota = each(40_000, 90_000)
-  wanted = each(List<Research>(), [:sonar_survey], [:age_reading], [:sonar_survey, :age_reading])
-  var springs = 0, below = 0, above = 0
-  for sea in 1..=50 {
-    fishery = played(sea, quota, wanted)
-    truth = fishery.truth() else panic("the term is over")
-    for at, estimate in estimates(fishery.logbook) {
-      springs += 1
-      if truth.adults[at] < estimate.low { below += 1 }
-      if truth.adults[at] > estimate.high { above += 1 }
-    }
-  }
+  expect_honest(verdicts_on_50_seas(each(research_mixes), _ => quota))
+}
 
-  expect 5 * springs <= 100 * (below + above) <= 15 * springs
-  expect min(below, above) * 100 >= springs and max(below, above) * 100 <= 10 * springs
+// Here an estimate that's too high raises the catch, so the scientist's errors feed back.
+test "the range is honest when the quota follows the advice" {
+  set_time_limit(300s)
+  expect_honest(
+    verdicts_on_50_seas(each(research_mixes), logbook => advice.scientists_quota(latest(logbook)))
+  )
+}
+
+test "the range is honest when the quota swings" {
+  set_time_limit(120s)
+  quotas: [Quota; 4] = [150_000, 10_000, 80_000, 20_000]
+  expect_honest(verdicts_on_50_seas(each(research_mixes), logbook => quotas[logbook.past.size % 4]))
+}
+
+test "the range is honest with closed seasons, and in the springs that follow them" {
+  set_time_limit(120s)
+
+  // From 1961: one closed season, and later two in a row.
+  quotas: [Quota; 7] = [70_000, 0, 70_000, 70_000, 0, 0, 70_000]
+  verdicts =
+    verdicts_on_50_seas(each(research_mixes), logbook => quotas[(logbook.spring.year - 1961) % 7])
+  expect_honest(verdicts)
+  expect_honest(verdicts.filter(verdict => verdict.follows_closure))
 }
 
 test "an estimate is never revised with hindsight" {

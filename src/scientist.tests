@@ -140,3 +140,13 @@ test "evidence that no guess explains still gives an estimate" {
   estimate = latest(Logbook { ..logbook, spring })
   expect estimate.low <= estimate.best <= estimate.high
 }
+
+test "a spring that surprises the scientist doesn't make them certain" {
+  for fishery in [
+    played(1851, 60_000, [:age_reading, :sonar_survey]),
+    played(2345, 150_000, [:sonar_survey]),
+    played(3744, 150_000, []),
+  ] {
+    for estimate in estimates(fishery.logbook) { expect estimate.low < estimate.high }
+  }
+}

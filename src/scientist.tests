@@ -150,3 +150,29 @@ test "a spring that surprises the scientist doesn't make them certain" {
     for estimate in estimates(fishery.logbook) { expect estimate.low < estimate.high }
   }
 }
+
+// A survey's reading, as a percentage of the estimate that it meets.
+type Surprise = Int where 10 <= it <= 1000
+
+type Age = Int where 1 <= it <= 10
+
+// Even a calm day's sonar errs by 10%, so no spring's research can pin the stock down closer.
+test "whatever a spring's research finds, the range leaves doubt on both sides" (
+  sea: Sea,
+  trawl: Surprise,
+  sonar: Surprise?,
+  commonest: [Age; 3]?,
+) {
+  var logbook = Fishery.new(sea).logbook
+  expected = latest(logbook).best
+  logbook.spring.trawl_survey = expected * trawl / 100
+  logbook.spring.sonar_survey = sonar.map(percent => expected * percent / 100)
+  if commonest is some(found) {
+    var ages: Ages = [0; 10]
+    for age in found { ages[age - 1] += 20 }
+    logbook.spring.ages = ages
+  }
+
+  estimate = latest(logbook)
+  expect estimate.low < estimate.best < estimate.high and width(estimate) > 1.1
+}

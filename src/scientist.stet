@@ -6,9 +6,15 @@
 import random { Rng }
 import ./biology { Tonnes }
 import ./guess { Guess }
-import ./logbook { Logbook }
+import ./logbook { Logbook, Spring, Year }
 
 const guess_count = 2000
+
+// A range that rests on fewer guesses than this is too narrow.
+const min_survivors = 100.0
+
+// The most times that each guess is tried against one spring.
+const max_tries = 20
 
 // This is no sea's number, so the made-up luck has nothing to do with the real luck.
 const imagination_seed = 0
@@ -21,37 +27,75 @@ pub fn estimates(logbook: Logbook) -> List<Estimate> uses nothing {
   var rng = random.new(imagination_seed), found = List<Estimate>()
   var guesses = List.filled_by(guess_count, _ => Guess.new(edit rng))
   for at, spring in logbook.springs() {
-    var fits = List.filled(guess_count, 0.0)
-    for index, edit guess in guesses {
-      if at > 0 {
-        year = logbook.past[at - 1]
-        guess.blur(edit rng)
-        guess.live_through(year, edit rng)
-        fits[index] = guess.fit_to_landings(year.season.landed)
-      }
-
-      fits[index] += guess.fit_to_spring(spring)
-    }
-
-    guesses = survivors(guesses, fits)
+    guesses = revised(guesses, logbook.past[..at].last(), spring, edit rng)
     found.push(summary(guesses))
   }
 
   found
 }
 
-// Returns as many guesses again, with each copied in proportion to its likelihood.
-fn survivors(guesses: [Guess], fits: [F64]) -> List<Guess> {
+// Takes the guesses through the last year, if there was one, and keeps those that explain it and
+// this spring. If too few do, they're all tried again, with new luck and blurred further.
+fn revised(
+  take guesses: List<Guess>,
+  last_year: Year?,
+  spring: Spring,
+  edit rng: Rng,
+) -> List<Guess> {
+  var tried = List<Guess>(), fits = List<F64>()
+  for _ in 0..max_tries {
+    for edit guess in guesses {
+      guess.blur(edit rng)
+      var next = copy guess, fit = 0.0
+      if last_year is some(year) {
+        next.live_through(year, edit rng)
+        fit = next.fit_to_landings(year.season.landed)
+      }
+
+      fits.push(fit + next.fit_to_spring(spring))
+      tried.push(next)
+    }
+
+    if would_enough_survive(fits) { return survivors(tried, fits) }
+  }
+
+  // Evidence that still fits hardly any guess is given less weight.
+  while not would_enough_survive(fits) {
+    for edit fit in fits { fit /= 2.0 }
+  }
+
+  survivors(tried, fits)
+}
+
+// Each guess's likelihood, as a fraction of the best one's.
+fn weights_of(fits: [F64]) -> List<F64> {
   best_fit = fits.max_by(fit => fit) else panic("there are guesses")
+  if not best_fit.is_finite() { panic("no reading rules out every guess") }
+  fits.map(fit => (fit - best_fit).exp())
+}
+
+// This counts by the effective sample size, in which a guess with little weight counts for little.
+fn would_enough_survive(fits: [F64]) -> Bool {
+  var total = 0.0, squares = 0.0
+  for weight in weights_of(fits) {
+    total += weight
+    squares += weight * weight
+  }
+
+  total * total / squares >= min_survivors
+}
+
+// Returns a full set of guesses, with each of these copied in proportion to its likelihood.
+fn survivors(tried: [Guess], fits: [F64]) -> List<Guess> {
   var total = 0.0, running_totals = List<F64>()
-  for fit in fits {
-    total += (fit - best_fit).exp()
+  for weight in weights_of(fits) {
+    total += weight
     running_totals.push(total)
   }
 
-  List.filled_by(guesses.size, at => {
-    mark = total * (F64(at) + 0.5) / F64(guesses.size)
-    guesses[running_totals.partition_point(sum => sum < mark)]
+  List.filled_by(guess_count, at => {
+    mark = total * (F64(at) + 0.5) / F64(guess_count)
+    tried[running_totals.partition_point(sum => sum < mark)]
   })
 }
 

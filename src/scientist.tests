@@ -105,6 +105,24 @@ test "the range is honest with closed seasons, and in the springs that follow th
   expect_honest(verdicts.filter(verdict => verdict.follows_closure))
 }
 
+// The surveys find mostly sprat by then, so the range rests on the landings.
+test "the range is honest once the stock is nearly gone" {
+  set_time_limit(120s)
+  var springs = 0, hits = 0
+  for sea in 1..=400 {
+    fishery = played(sea, 80_000 + sea % 7 * 10_000, research_mixes[sea % 4])
+    truth = fishery.truth() else panic("the term is over")
+    for at, estimate in estimates(fishery.logbook) {
+      if estimate.best >= 10_000 { continue }
+      springs += 1
+      if estimate.low <= truth.adults[at] <= estimate.high { hits += 1 }
+    }
+  }
+
+  expect springs >= 1000
+  expect 870 <= hits * 1000 / springs <= 930
+}
+
 test "an estimate is never revised with hindsight" {
   logbook = played(1, 40_000, [:sonar_survey, :age_reading]).logbook
   years = each(0, 4, 17)

@@ -9,14 +9,15 @@ import ./logbook { Ages, Spring, Year, false_echo_tonnes }
 type ByAge = [F64; max_age]
 
 // A guess can't hit the landings to the tonne, so it's allowed about this error in the logarithm.
-const landings_error = 0.1
+// Once the fish run out, this sets the width of the range.
+const landings_error = 0.04
 
 // Every age gets at least this share of a sample, so that one stray fish can't rule out every
 // guess.
 const stray_share = 0.002
 
-// Few guesses match a whole sample of ages. At full weight too few survive one, and the 90% range
-// holds the truth only about 75% of the time. These three are tuned to keep that range honest.
+// Few guesses match a whole sample of ages, and at full weight too few would survive one. These
+// three are tuned to keep the 90% range honest.
 const ages_weight = 0.5
 const stock_blur = 0.07
 const class_blur = 0.12

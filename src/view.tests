@@ -526,3 +526,9 @@ test "each adviser's term is one that a player could have had on the same sea" {
     screen = player.press(down)
   }
 }
+
+test "a huge survey can still be read in the logbook" {
+  var player = Player.new(sea: 31_157)
+  _ = player.press(down.repeat(7) + "++" + "\r".repeat(5))
+  expect has_line(player.press("2"), "1966 stormy 172 19,211,506 -")
+}

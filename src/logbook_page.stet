@@ -7,7 +7,8 @@ const titles = [
   "Year", "Weather", "kr/t", "Trawl t", "Sonar t", "Quota t", "Landed t", "t/day", "Boats", "Lost",
 ]
 
-const widths = [5, 8, 5, 10, 10, 9, 9, 6, 6, 5]
+// Each has room for a space and its largest figure.
+const widths = [5, 8, 5, 12, 12, 9, 9, 6, 6, 5]
 
 pub fn show(logbook: Logbook) {
   ui.panel("Logbook: each spring's surveys, and the season that followed", height: :fill, () => {

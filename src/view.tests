@@ -532,3 +532,10 @@ test "a huge survey can still be read in the logbook" {
   _ = player.press(down.repeat(7) + "++" + "\r".repeat(5))
   expect has_line(player.press("2"), "1966 stormy 172 19,211,506 -")
 }
+
+test "a small loss that costs a boat isn't shown as no loss" {
+  var player = Player.new(sea: 20)
+  screen = player.press("{down.repeat(9)}\r{up.repeat(5)}----")
+  expect screen.lines()[22].trim()
+    == "If it's all landed, the fleet loses 18,000 kr and 1 boat, for good."
+}

@@ -15,3 +15,9 @@ expect tonnes(1250) == "1,300 t"
 expect tonnes(447_499) == "447,000 t"
 expect range(9000, 20_400) == "9,000–20,000 t"
 expect millions(4_260_000) == "4.3M"
+
+test "only nothing is written as nothing" (amount: u32) {
+  for written in [millions(amount), tonnes(amount)] {
+    expect written.bytes.any(byte => byte is '1'..='9') == (amount > 0)
+  }
+}

@@ -1,14 +1,18 @@
 // How amounts are written on the screen.
 
-// To the nearest thousand, or the nearest hundred if it's under 10,000.
+// To the nearest thousand, or the nearest hundred if it's under 10,000. Under 100, it's exact.
 pub fn tonnes(amount: Size) -> Text {
-  step = if amount < 10_000 { 100 } else { 1000 }
+  step = if amount < 100 { 1 } else if amount < 10_000 { 100 } else { 1000 }
   "{((amount + step / 2) / step * step).with_commas()} t"
 }
 
 pub fn range(low: Size, high: Size) -> Text { "{tonnes(low).trim_suffix(" t")}–{tonnes(high)}" }
 
-pub fn millions(amount: Int) -> Text { "{(F64(amount) / 1_000_000.0).to_fixed(1)}M" }
+// To a tenth of a million, or in full if it's less than that.
+pub fn millions(amount: Int) -> Text {
+  if -100_000 < amount < 100_000 { return amount.with_commas() }
+  "{(F64(amount) / 1_000_000.0).to_fixed(1)}M"
+}
 
 expect tonnes(0) == "0 t"
 expect tonnes(1250) == "1,300 t"

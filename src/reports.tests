@@ -42,3 +42,8 @@ test "the harbor names a boat that left" {
     == "The Silver Darling and 2 more have been sold south, for good."
   expect from_harbor(Season { ..season, boats: 39, boats_lost: 1 }).starts_with("The Solveig has")
 }
+
+test "the town isn't busy after a season with next to no fish, whatever its fleet" {
+  news = from_harbor(Season { ..season, boats: each(12..=40), landed: each(0, 1, 5000) })
+  expect not news.contains("shift") and not news.contains("busy")
+}

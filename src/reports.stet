@@ -2,7 +2,7 @@
 import ./amounts
 import ./biology { adult_age }
 import ./logbook { Ages, Logbook, Season, Spring, sample_size }
-import ./town { Boats, full_fleet }
+import ./town { Boats, cannery_tonnes, full_fleet }
 
 // The last boat here is the first to leave.
 const boat_names: [Str; full_fleet] = [
@@ -59,7 +59,11 @@ pub fn from_laboratory(spring: Spring) -> Text {
 pub fn hatch_year(spring: Spring, age: Int) -> Int { spring.year - 1 - age }
 
 pub fn from_harbor(last: Season) -> Text {
-  if last.boats_lost == 0 { return street_news(last.boats) }
+  if last.boats_lost == 0 {
+    if last.landed < cannery_tonnes / 5 { return "The cannery stands idle, for want of fish." }
+    return street_news(last.boats)
+  }
+
   name = boat_names[last.boats - 1]
   if last.boats_lost == 1 { return "The {name} has been sold south, and won't be back." }
   "The {name} and {last.boats_lost - 1} more have been sold south, for good."

@@ -47,3 +47,8 @@ test "the town isn't busy after a season with next to no fish, whatever its flee
   news = from_harbor(Season { ..season, boats: each(12..=40), landed: each(0, 1, 5000) })
   expect not news.contains("shift") and not news.contains("busy")
 }
+
+test "the cannery is idle until it has a fifth of what it can pack" {
+  expect from_harbor(Season { ..season, landed: 11_999 }).contains("stands idle")
+  expect from_harbor(Season { ..season, landed: 12_000 }).contains("Every berth is taken")
+}

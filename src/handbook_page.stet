@@ -75,8 +75,9 @@ fn the_herring() {
   })
 
   ui.text(
-    "A winter kills from {biology.mildest_winter}% to {biology.hardest_winter}% of the usual number. "
-      + "The fleet can find at most {biology.max_harvest}% of what its nets can hold."
+    "A winter kills from {biology.mildest_winter}% to {biology.hardest_winter}% of the usual number, "
+      + "but no fish outlives age {max_age}. The fleet can find at most {biology.max_harvest}% of what "
+      + "its nets can hold."
   )
   ui.text(
     "Herring spawn from age {adult_age}, after the season. A large stock hatches "
@@ -90,8 +91,9 @@ fn the_herring() {
   ui.text(
     "A bumper year hatches {biology.bumper_factor} times as many. From {calendar.first_hatch} to "
       + "{calendar.first_logged}, when fishing began in earnest, there were just "
-      + "{remembered.map(year => "{year}").join(" and ")}. Each later year has a "
-      + "{percent(bumper_chance(calendar.first_managed))} chance."
+      + "{remembered.map(year => "{year}").join(" and ")}. Until then the stock was unfished, and "
+      + "spawned as a large one does. Each later year has a "
+      + "{percent(bumper_chance(calendar.first_managed))} chance of being a bumper year."
   )
 }
 
@@ -100,15 +102,15 @@ fn the_town() {
     "Each boat costs {town.boat_upkeep.with_commas()} kr a year. The cannery takes "
       + "{tonnes(town.cannery_tonnes)} at the year's price, and the rest goes for meal at half. "
       + "The harbor saves up to {millions(town.max_savings)} kr. Once that's gone, a boat leaves for "
-      + "each {town.boat_value.with_commas()} kr of loss, and none ever comes back. With fewer than "
-      + "{town.smallest_fleet} boats the town dies, and your term ends."
+      + "each {town.boat_value.with_commas()} kr of loss, or part of that, and none ever comes back. "
+      + "With fewer than {town.smallest_fleet} boats the town dies, and your term ends."
   )
 }
 
 fn the_score() {
   ui.text(
     "The sea's mark is for a true stock of {tonnes(score.healthy_tonnes)}: half over your term, and "
-      + "half at its end. The town's is half for boats kept, and half for landing "
+      + "half at its end. The town's is half for boats kept in a living town, and half for landing "
       + "{tonnes(score.good_landings)} a year. Your score is one times the other. Some seas are "
       + "kinder than others, so compare it with other attempts at the same sea."
   )

@@ -102,3 +102,35 @@ pub fn Chart.expect_marks(self, mark: Char, series: [Int?]) {
 
   expect @levels.sum(row => row.count(cell => cell == mark)) == found
 }
+
+// How many eighths of a row are filled in this column of these lines.
+pub fn bar_height(lines: [Str], column: Int) -> Int {
+  lines.sum(line => {
+    cell = line.char_list()[column]
+    if cell is '▁'..='█' { Int(cell) - Int('▀') } else { 0 }
+  })
+}
+
+// Each bar is in proportion to its amount, rounded up to an eighth of a row.
+pub fn expect_in_proportion(heights: [Int], amounts: [Int]) {
+  (tallest, largest) = (heights.max() else 0, amounts.max() else 0)
+  expect heights.size == amounts.size and tallest >= 8
+  for at, amount in amounts {
+    expect 0 <= heights[at] * largest - amount * tallest < largest
+  }
+}
+
+// The desk has two rows of bars under its plot, with a name at the foot of each.
+pub fn Chart.expect_bars(self, screen: Str, name: Str, series: [Int]) {
+  lines = screen.lines()
+  rows = foot_of(lines, "t/day") - foot_of(lines, "catch")
+  bars = lines[..foot_of(lines, name) + 1].last_items(rows)
+  expect_in_proportion(
+    List.filled_by(@years, at => bar_height(bars, 7 + @column(at))),
+    List.filled_by(@years, at => series.get(at) else 0),
+  )
+}
+
+fn foot_of(lines: [Str], name: Str) -> Int {
+  lines.find_where(line => line.starts_with("│{name}")) else panic("no bars have that name")
+}

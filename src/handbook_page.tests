@@ -15,3 +15,31 @@ test "the handbook gives the exceptions to its rules, and how the sea began" {
     )
   )
 }
+
+test "the handbook has each figure in its place" {
+  text = handbook()
+  for words in [
+    "by 1,000 tonnes, and ↑ and ↓ by 10,000",
+    "the ages of 60 landed fish",
+    "about 1,000 t of sprat",
+    "Research gets 50,000 kr a year",
+    "Fishing days Trawl error Sonar error calm 110 35% 10% windy 100 45% 13% stormy 80 60% 18%",
+    "the danger line of 100,000 t",
+    "Age 1 2 3 4 5 6 7 8 9 10",
+    "% that nets can hold 10 25 50 100 100 100 100 100 100 100",
+    "% that die in winter 20 20 20 15 15 15 20 25 40 100",
+    "kills from 60% to 140%",
+    "at most 70% of what its nets can hold",
+    "hatches 460.0M young in a middling year, give or take 45%",
+    "70,000 t hatches half as many",
+    "hatches 6 times as many. From 1947 to 1957",
+    "has a 20% chance",
+    "Each boat costs 250,000 kr a year. The cannery takes 60,000 t",
+    "saves up to 10.0M kr",
+    "fewer than 12 boats",
+    "a true stock of 250,000 t",
+    "landing 60,000 t a year",
+  ] {
+    expect text.contains(words)
+  }
+}

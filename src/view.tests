@@ -2,7 +2,7 @@
 import random
 import ./advice
 import ./amounts
-import ./chart_reader { Chart, large_screen }
+import ./chart_reader { Chart, bar_height, expect_in_proportion, large_screen }
 import ./fishery { Fishery }
 import ./logbook { Ages, Logbook, Season, Spring, Year }
 import ./reports
@@ -327,7 +327,7 @@ test "in every spring, the desk gives the figures that follow from the logbook" 
   })
 }
 
-test "in every spring, the desk's chart draws the estimates, their ranges and the surveys" {
+test "in every spring, the desk's chart draws the estimates, ranges, surveys and catches" {
   set_time_limit(120s)
   var player = Player.new(large_screen, each(1, 4321))
   player.play_varied_term((edit at_desk) => {
@@ -344,7 +344,29 @@ test "in every spring, the desk's chart draws the estimates, their ranges and th
       '◆',
       book.springs().map(spring => spring.sonar_survey.map(reading => Int(reading))),
     )
+    screen = at_desk.screen()
+    chart.expect_bars(screen, "catch", book.past.map(year => Int(year.season.landed)))
+    chart.expect_bars(screen, "t/day", book.past.map(year => year.season.tonnes_a_day))
   })
+}
+
+test "the bars for ages are the latest sample's, over the years in which its fish hatched" {
+  var player = Player.new(each((80, 24), (132, 43)))
+  _ = player.press(modest_quota)
+  for year in 1961..1967 {
+    screen = player.press("a")
+    ages = player.app.game.fishery.logbook.spring.ages else panic("the ages were read")
+    lines = screen.lines()
+    foot = lines.find_where(line => line.starts_with("│ Age ")) else panic("there's no chart")
+    columns = List.filled_by(10, at => 15 + 6 * at)
+    expect columns.map(column => lines[foot].char_list()[column]) == "1234567890".char_list()
+    expect_in_proportion(
+      columns.map(column => bar_height(lines[2..foot], column)),
+      ages.map(count => Int(count)),
+    )
+    expect has_line(screen, "Hatched {List.filled_by(10, at => "{year - 2 - at}").join(" ")}")
+    _ = player.press("1\r")
+  }
 }
 
 fn figure(word: Str) -> Int {

@@ -266,6 +266,30 @@ test "whatever is pressed, every page can be drawn and nothing is cut off" {
   expect endings > 0
 }
 
+test "no key or click that a page listens for shows the truth early, as the terminal is resized" {
+  set_time_limit(120s)
+  sea = each(11..=13)
+  var player = Player.new(sea: sea), rng = random.new(sea), endings = 0
+  for step in 0..1000 {
+    if step % 20 == 0 {
+      player.session.resize((rng.between(80, 140), rng.between(24, 50)))
+    }
+
+    events = player.session.active_events().filter(event => event is not :key(:char('q' | 'n'), _))
+    player.session.send_event(rng.choice(events) else panic("a page listens for something"))
+    var screen = player.screen()
+    if step % 15 == 0 { screen = player.press("1\r") }
+    expect not screen.contains("…")
+    if player.app.game.fishery.is_over() {
+      endings += 1
+    } else {
+      expect ["truly", "Swimming", "Final stock"].all(words => not screen.contains(words))
+    }
+  }
+
+  expect endings > 0
+}
+
 // Takes the advice in most years, with research of both kinds, a closure and a raid on the stock.
 // Each of these ends at the desk, before the year is fished.
 const varied_turns: List<Text> = ["sm", "a1m", down.repeat(15), "sm" + up.repeat(4), "a1m", "m"]

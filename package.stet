@@ -12,3 +12,7 @@ limits src/main.stet
   only src/app, src/attempt may use src/game.Game.new, src/game.Game.advance
   only src/app may use src/attempt.as_advised
   only src/main may use src/app.App.new
+  only src/desk_page may use src/app.App.advance
+  only src/view may use src/app.App.replay, src/app.App.start_sea
+  // Nor may another module rebuild a sea from its number.
+  only src/sea may use random.stream

@@ -20,26 +20,26 @@ It needs a UTF-8 terminal of at least 80 by 24.
 | Enter | Fish the year |
 | Tab, or a digit | Turn to the logbook, the ages or the handbook. Esc goes back |
 | ? | Open the handbook, which has the rules, the figures and the scoring |
-| r, n | After the ending, replay this sea or start a new one |
+| r, n | On the ending's Truth and Compare pages, replay this sea or start a new one |
 | q | Quit |
 
 ## What's proved
 - **The fish add up.** In every year class, those that hatched equal those caught, plus those that died, plus those still swimming. From one year to the next, a class only loses fish, and its natural deaths are just what the handbook's rate and that winter kill of those that weren't caught.
 - **The fleet never lands more than your quota,** and the logbook's landings are the weight of the fish that were taken, rounded up to a tonne. That it lands all that it can is only tested.
-- **The scientist's estimates and advice come from the logbook alone,** and are never behind it. Two games with the same logbook get the same estimates and advice, whatever their seas. The advice is the largest quota, in whole thousands, that's at most a fifth of the estimate and leaves the low end of the range out of danger, or else a closure. That you can read the whole logbook is only tested.
-- **A sea's luck doesn't depend on your choices.** Each year's weather and price come from the sea's number and the year. The trawl, the sonar and the catch rate are worked out from that spring's true stock and that year's luck, and the age sample from the season's catch and its luck. The next year's fish and town follow from this year's, your quota and that luck, and buying research changes neither. A replay starts the same sea afresh. The formulas that turn luck into a reading or a number of young are only tested.
+- **The scientist's estimates and advice come from the logbook alone,** and are never behind it. Two games with the same logbook get the same estimates and advice, whatever their seas. The advice is the largest quota, in whole thousands up to 150,000, that's at most a fifth of the estimate and leaves the low end of the range out of danger, or else a closure. That you can read the whole logbook is only tested.
+- **A sea's luck doesn't depend on your choices.** Each year's weather and price come from the sea's number and the year. The trawl, the sonar and the catch rate are worked out from that spring's true stock and that year's luck, and the age sample from the season's catch and its luck. The next year's fish and town follow from this year's, your quota and that luck, and buying research changes neither. A replay starts the same sea afresh. The formulas that turn luck into a reading or a number of young are only tested, as is counting the catch by age.
 - **Boats never come back,** and one leaves only when savings and sales can't cover the fleet's upkeep. Landing more in a season never costs a boat in that season. What the sales come to is only tested.
 - **You get the research that you pay for,** at its price, and each kind once a year at most. Besides a repeat, it's refused only if the term is over, the budget can't cover it or there's no sample to read. A refusal changes nothing. That there's a sample whenever fish were landed is only tested.
-- **The fishery gives out the true stock only when the term is over,** after 25 seasons or the town's death. What it gives is the stock that was there each spring, and the real ledgers.
+- **The fishery gives out the true stock only when the term is over,** after 25 seasons or the town's death. What it gives is the stock that was there each spring, and the real ledgers. Adding a stock's adults up into tonnes is only tested.
 
 The proofs stop short of the keys and the screen, and cover the calls that return. That the program never panics isn't proved: its arithmetic and indexes are checked as it runs, as is that no year is fished once the term is over.
 
-The compiler also enforces the limits in package.stet, which say which modules may draw a sea's luck or start a game.
+The compiler also enforces the limits in package.stet, which say which modules may draw a sea's luck, or start or advance a game.
 
 ## What's only tested
-- **That the uncertainty is honest.** Over 50 seas, the 90% range has to hold the truth in 85% to 95% of springs, and miss on both sides. That's tried with each mix of research, at a light quota and a ruinous one, and with quotas that follow the advice, swing or close seasons. The springs after a closure have to pass by themselves too. Given the same luck, the scientist's biology matches the sea's, apart from rounding.
-- **That you can see all the evidence.** The logbook is copied back from its pages at 80 by 24, and has to equal the scientist's. Only some of the handbook's figures are checked.
-- **That the screens show the right numbers.** The desk's figures, and its chart's line, range and surveys, are read off the screen in each spring of a few terms. So are the ending's charts, ledger, score and comparison. The desk's bars for landings and catch rates, and those for ages, aren't read back.
+- **That the uncertainty is honest.** Over 50 seas, the 90% range has to hold the truth in 85% to 95% of springs, and miss on both sides. That's tried with each mix of research, at a light quota and a ruinous one, and with quotas that follow the advice, swing or close seasons. The springs after a closure have to pass by themselves too, and over 400 seas, those with an estimate under 10,000 t have to be from 87% to 93%. However surprising a spring's research is, the top of the range stays over a tenth above the bottom. Given the same luck, the scientist's biology matches the sea's, apart from rounding.
+- **That you can see all the evidence.** The logbook is copied back from its pages at 80 by 24, and has to equal the scientist's. The handbook's figures are checked too.
+- **That the screens show the right numbers.** The desk's figures, and its chart's line, range, surveys and bars, are read off the screen in each spring of a few terms. So are the bars for ages, and the ending's charts, ledger, score and comparison.
 - **That two policies meet the same luck,** as worked back out of their surveys, catch rates, age samples, spawning and winters. The same keys on the same sea give the same ending, and each adviser's term is one that you could have played.
 - That an estimate is never revised with hindsight.
 - The biology, the prices and the score, and that heeding the scientist beats fixed quotas on average.

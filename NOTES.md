@@ -1,16 +1,7 @@
 # Notes
 
 ## Open questions
-- The spec doesn't say how long a generation is. Here it's 25 years.
-- The spec says that boats leave for good, and not whether new ones can come. Here none do.
-- The spec doesn't ask for saved games, so nothing is saved. A sea is known by its number, and
-  attempts at it are compared until the program ends.
-- The spec opens with skippers who have never seen so many herring, and a survey that says
-  otherwise. Must every sea open that way? The briefing always says so, but the desk's reports follow
-  the sea's luck: in 1961 the skippers say it on 87% of seas, and the trawl is up on the year before
-  on 25%. A random sea could be picked from just those that fit.
-- The sea's number is on the screen throughout, so a player can see its ending in a second terminal.
-  Should a random sea's number be hidden until the term is over?
+None.
 
 ## Rules that must always hold
 1. **The fish add up.** A year class only shrinks, and only by being caught or dying naturally.
@@ -23,9 +14,21 @@
 5. **The same sea brings the same luck,** whatever quotas I set and whatever research I buy.
 6. **A boat that leaves is gone for good,** and none leaves while the harbor can pay its way.
 7. **I get the research that I pay for,** and never pay twice or with money that isn't there.
+8. **The outlook is honest.** If I hold a row's quota, the truth is inside its ranges about 9 times
+   in 10, and its chances come true about as often as they say, in good times and in a decline. The
+   young classes' ranges are as honest.
+9. **The outlook comes only from evidence that I can see.** It knows nothing of this sea's hidden
+   fish or coming luck.
+10. **Looking is free and changes nothing.** The same quotas and research on the same sea give the
+    same estimates, advice and score, whatever I look at or try first.
 
 ## Other rules
-The handbook in the game gives the biology, the town's money and the score. Besides those:
+The handbook in the game gives the biology, the town's money, the Outlook and the score. Besides
+those:
+- A term is 25 years, and no new boat ever comes.
+- Nothing is saved. A sea is known by its number, which is always on the screen, and attempts at it
+  are compared until the program ends.
+- The briefing always opens as the spec does, but the desk's first reports follow the sea's luck.
 - The player inherits four logged seasons, 1957 to 1960, which don't count toward the score.
 - A quota is from 0 to 150,000 tonnes, and carries over from one year to the next.
 - The fleet lands less than the quota if it has too few boats or days, or if the fish run out.
@@ -33,6 +36,22 @@ The handbook in the game gives the biology, the town's money and the score. Besi
   town's death ends it early, and a dead town's boats earn no marks.
 - Research revises this year's estimate at once. Earlier estimates are never revised, so the ending
   shows each as it stood when that year's quota was set.
+- The Outlook is the fifth page, during a term only. Its rows are a closure, break-even, the advice,
+  the skippers' wish and my quota. Each is held for five seasons, or for those left in the term.
+- Break-even is the least quota, in whole thousands, whose sales at this year's price cover the
+  upkeep of today's fleet. It takes no account of savings, or of whether that much can be landed.
+- "Likely" is the median of the imagined futures. A chance is to the nearest percent, but is 0% or
+  100% only for what happens in none or all of them. This spring doesn't count toward the danger.
+- The futures follow the game's rules. Where the town dies, fishing stops and it counts as no boats.
+  All rows face the same imagined luck, so equal quotas give equal figures.
+- A young class's number is of the fish that are alive this spring, and not of those that hatched.
+- The quota keys, m and b work on the desk and the Outlook, on the same quota, and the Outlook
+  follows within a tenth of a second. Research and fishing are on the desk alone. Research revises
+  the outlook at once.
+- When the likely landings, rounded as they're written, are under my quota, the desk works out the
+  money, the boats and the town's fate from that rounded figure. Otherwise it uses the whole quota.
+- The ending counts the springs in which the truth was inside the range forecast the year before,
+  for the quota that I set and with the research that I had by then, whether or not I looked.
 - The town reports an idle cannery after a season of under 12,000 tonnes, unless boats have left.
 - Ages can be read only if fish were landed the season before. A second look at them is free.
 - In the comparison, the scientist follows their own advice, and buys a sonar survey every second

@@ -15,6 +15,7 @@ It needs a UTF-8 terminal of at least 80 by 24.
 | ← → or - + | Move the quota by 1,000 tonnes |
 | ↑ ↓ | Move it by 10,000 |
 | m | Match the scientist's advice |
+| b | Break even: the least quota whose sales cover the fleet's upkeep |
 | s | Buy a sonar survey, which is far better than the free trawl |
 | a | Have the ages of last season's fish read |
 | Enter | Fish the year |

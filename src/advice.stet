@@ -1,6 +1,8 @@
-// What the scientist and the skippers each want the quota to be.
+// What the scientist and the skippers each want the quota to be, and what the fleet needs.
 import ./logbook { Season }
 import ./scientist { Estimate }
+import ./sea { Price }
+import ./town { Boats, boat_upkeep, sales }
 import ./world { Quota, max_quota }
 
 // Below this many tonnes of adults, spawning falls off fast.
@@ -36,4 +38,15 @@ spec fn is_safe(estimate: Estimate, quota: Int) -> Bool {
 pub fn skippers_quota(last: Season) -> Quota {
   tonnes = max(last.landed + last.landed / 10, (last.boats - last.boats_lost) * busy_boat_tonnes)
   min(tonnes.round_up(quota_step), max_quota)
+}
+
+// The least quota whose sales cover the fleet's upkeep. Even a full fleet at the lowest price needs
+// no more than the cannery takes, so none of it goes for meal.
+pub fn break_even_quota(boats: Boats, price: Price) -> Quota {
+  claim result % quota_step == 0 and sales(result, price) >= boats * boat_upkeep
+  claim every less in 0..result {
+    if less % quota_step == 0 { sales(less, price) < boats * boat_upkeep }
+  }
+
+  (boats * boat_upkeep).ceil_div(price * quota_step) * quota_step
 }

@@ -13,3 +13,11 @@ test "the skippers always want more" {
   expect skippers_quota(Season { ..good, landed: 0, boats_lost: 10 }) == 60_000
   expect skippers_quota(Season { ..good, landed: 150_000 }) == 150_000
 }
+
+test break_even_quota {
+  40, 200 => 50_000
+  40, 199 => 51_000
+  40, 170 => 59_000
+  34, 202 => 43_000
+  12, 230 => 14_000
+}

@@ -66,6 +66,11 @@ pub fn App.match_advice(edit self) {
   @game.quota = @game.scientists_quota()
 }
 
+pub fn App.break_even(edit self) {
+  @notice.clear()
+  @game.quota = @game.break_even_quota()
+}
+
 pub fn App.buy(edit self, research: Research) {
   @notice.clear()
   @game.buy(research) catch refusal { @notice = explanation(refusal) }

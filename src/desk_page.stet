@@ -50,6 +50,7 @@ fn handle_keys(edit app: App) {
   if ui.is_pressed(:up) { app.adjust_quota(10 * quota_step) }
   if ui.is_pressed(:down) { app.adjust_quota(-10 * quota_step) }
   if ui.is_pressed(:char('m')) { app.match_advice() }
+  if ui.is_pressed(:char('b')) { app.break_even() }
   if ui.is_pressed(:char('s')) { app.buy(:sonar_survey) }
   if ui.is_pressed(:char('a')) { app.examine_ages() }
   if ui.is_pressed(:enter) { app.advance() }

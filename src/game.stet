@@ -48,6 +48,10 @@ pub fn Game.scientists_quota(self) -> Quota {
 
 pub fn Game.skippers_quota(self) -> Quota { advice.skippers_quota(@last_season()) }
 
+pub fn Game.break_even_quota(self) -> Quota {
+  advice.break_even_quota(@fishery.town().boats, @fishery.logbook.spring.price)
+}
+
 // The same evidence brings the same advice, whichever sea it's from and whatever is really in it.
 pub proof fn advice_gives_nothing_away(one: Game, other: Game) {
   require one.fishery.logbook == other.fishery.logbook

@@ -34,8 +34,9 @@ fn section(title: Str, body: fn()) {
 fn the_desk() {
   ui.text(
     "← and → move the quota by 1,000 tonnes, and ↑ and ↓ by 10,000. m matches the scientist's "
-      + "advice. s buys a sonar survey, and a has the ages of {sample_size} landed fish read. Enter "
-      + "fishes the year. Tab and the digits turn the pages."
+      + "advice. b sets break-even: the least quota, in whole thousands, whose sales at this year's "
+      + "price cover the upkeep of today's fleet. s buys a sonar survey, and a has the ages of "
+      + "{sample_size} landed fish read. Enter fishes the year. Tab and the digits turn the pages."
   )
 }
 

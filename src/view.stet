@@ -91,10 +91,11 @@ fn keys_for(page: Page) -> List<(Str, Str)> {
   match page {
     :desk => [
       ("←→↑↓", "quota"),
-      ("m", "match advice"),
+      ("m", "advice"),
+      ("b", "break-even"),
       ("s", "sonar"),
       ("a", "ages"),
-      ("Enter", "next year"),
+      ("Enter", "fish"),
       ("?", "help"),
       ("q", "quit"),
     ]
@@ -124,8 +125,8 @@ fn keys_for(page: Page) -> List<(Str, Str)> {
 fn key_line(keys: [(Str, Str)]) {
   var runs = List<Run>()
   for (key, action) in keys {
-    runs.push(Run { text: " {key}", style: ink.key })
-    runs.push(Run { text: " {action} " })
+    runs.push(Run { text: if runs.is_empty() { " {key}" } else { "  {key}" }, style: ink.key })
+    runs.push(Run { text: " {action}" })
   }
 
   ui.styled_text(runs, wraps: false)

@@ -53,6 +53,18 @@ test "arrows, + and - move the quota, and m matches the advice" {
   expect player.app.game.quota == player.app.game.scientists_quota()
 }
 
+test "b sets the quota to break-even" {
+  var player = Player.new(sea: 77)
+  screen = player.press("b")
+  expect screen.contains("Quota  56,000 t")
+  expect screen.contains("If it's all landed, the fleet clears 24,000 kr.")
+  expect has_line(
+    screen,
+    "←→↑↓ quota m advice b break-even s sonar a ages Enter fish ? help q quit",
+  )
+  expect player.press("-").contains("the fleet loses")
+}
+
 test "the desk warns of what a cut would cost the town, and is right" {
   expect screen_after("").contains("the fleet clears")
   expect screen_after(down.repeat(6)).contains("out of its savings")

@@ -2,8 +2,10 @@
 // weighed.
 import ./advice
 import ./fishery { Fishery, Research }
+import ./forecast { Forecast, Seasons }
+import ./guess { Guess }
 import ./logbook { Season }
-import ./scientist { Estimate }
+import ./scientist { Assessment, Estimate }
 import ./sea { Sea }
 import ./world { Quota, max_quota }
 
@@ -11,21 +13,21 @@ pub type Game {
   pub readonly fishery: Fishery,
   // One for each of the logbook's springs.
   pub readonly estimates: List<Estimate>,
+  // What the scientist thinks may be in the sea this spring. Forecasts start from these.
+  guesses: List<Guess>,
   pub quota: Quota,
 }
-  // The estimates come from the logbook alone, and are never behind it.
+  // The estimates and guesses come from the logbook alone, and are never behind it.
   claim @estimates == scientist.estimates(@fishery.logbook)
+  claim identical(@guesses, scientist.assess(@fishery.logbook).guesses)
 
 // The quota starts where the player's predecessor left it.
 pub fn Game.new(sea: Sea) -> Game {
   claim identical(result.fishery, Fishery.new(sea))
 
   fishery = Fishery.new(sea)
-  Game {
-    fishery,
-    estimates: scientist.estimates(fishery.logbook),
-    quota: last_season_of(fishery).quota,
-  }
+  Assessment { estimates, guesses } = scientist.assess(fishery.logbook)
+  Game { fishery, estimates, guesses, quota: last_season_of(fishery).quota }
 }
 
 fn last_season_of(fishery: Fishery) -> Season {
@@ -52,6 +54,11 @@ pub fn Game.break_even_quota(self) -> Quota {
   advice.break_even_quota(@fishery.town().boats, @fishery.logbook.spring.price)
 }
 
+// Where this quota leads, if it's held for this many seasons.
+pub fn Game.forecast(self, quota: Quota, seasons: Seasons) -> Forecast {
+  forecast.of_quota(@guesses, @fishery.logbook.spring, @fishery.town(), quota, seasons)
+}
+
 // The same evidence brings the same advice, whichever sea it's from and whatever is really in it.
 pub proof fn advice_gives_nothing_away(one: Game, other: Game) {
   require one.fishery.logbook == other.fishery.logbook
@@ -72,7 +79,8 @@ pub fn Game.buy(edit self, research: Research) {
   }
 
   @fishery.buy(research)
-  @estimates = scientist.estimates(@fishery.logbook)
+  Assessment { estimates, guesses } = scientist.assess(@fishery.logbook)
+  (@estimates, @guesses) = (estimates, guesses)
 }
 
 pub fn Game.advance(edit self) {
@@ -80,5 +88,6 @@ pub fn Game.advance(edit self) {
     and season.landed <= season.quota == old @quota
 
   @fishery.advance(@quota)
-  @estimates = scientist.estimates(@fishery.logbook)
+  Assessment { estimates, guesses } = scientist.assess(@fishery.logbook)
+  (@estimates, @guesses) = (estimates, guesses)
 }

@@ -1,7 +1,10 @@
 // One of the scientist's guesses at what's in the sea. It lives by the handbook's rules, with
 // made-up luck, and is judged by how well it explains the logbook.
 import random { Rng }
-import ./biology { adult_age, grams_per_tonne, max_age, max_harvest, spawning_strength, traits }
+import ./biology {
+  Severity, Spawning, Tonnes, adult_age, grams_per_tonne, max_age, max_harvest, spawning_strength,
+  traits,
+}
 import ./calendar
 import ./logbook { Ages, Spring, Year, false_echo_tonnes }
 
@@ -28,7 +31,8 @@ pub type Guess { fish: ByAge = [0.0; max_age], last_catch: ByAge = [0.0; max_age
 pub fn Guess.new(edit rng: Rng) -> Guess {
   var guess = Guess {}
   for year in calendar.first_hatch..calendar.first_logged {
-    guess.pass_winter(edit rng, biology.draw_spawning(edit rng, year).young)
+    young = biology.draw_spawning(edit rng, year).young
+    guess.pass_winter(biology.draw_severity(edit rng), young)
   }
 
   guess
@@ -42,11 +46,24 @@ fn tonnes(fish: ByAge, from_age: Int = 1) -> F64 {
   grams / F64(grams_per_tonne)
 }
 
-// Takes the guess through a year's fishing, spawning and winter.
+// The adult stock, rounded down as the sea's is.
+pub fn Guess.adults(self) -> Tonnes { @adult_tonnes().to_int() else panic("a guess is finite") }
+
+// What the last season took.
+pub fn Guess.landed(self) -> Tonnes {
+  tonnes(@last_catch).round().to_int() else panic("a guess is finite")
+}
+
+// Takes the guess through a year of the logbook, with made-up luck.
 pub fn Guess.live_through(edit self, year: Year, edit rng: Rng) {
-  @fish_for(F64(year.attempted()))
   spawning = biology.draw_spawning(edit rng, year.spring.year)
-  @pass_winter(edit rng, spawning.young * spawning_strength(@adult_tonnes()))
+  @pass_year(year.attempted(), spawning, biology.draw_severity(edit rng))
+}
+
+// The fleet fishes, the adults that escape it spawn, and winter follows.
+pub fn Guess.pass_year(edit self, attempted_tonnes: Int, spawning: Spawning, severity: Severity) {
+  @fish_for(F64(attempted_tonnes))
+  @pass_winter(severity, spawning.young * spawning_strength(@adult_tonnes()))
 }
 
 fn Guess.fish_for(edit self, wanted_tonnes: F64) {
@@ -61,10 +78,10 @@ fn Guess.fish_for(edit self, wanted_tonnes: F64) {
   }
 }
 
-fn Guess.pass_winter(edit self, edit rng: Rng, young: F64) {
-  severity = F64(biology.draw_severity(edit rng)) / 100.0
+fn Guess.pass_winter(edit self, severity: Severity, young: F64) {
+  factor = F64(severity) / 100.0
   for age in reverse 1..max_age {
-    @fish[age] = @fish[age - 1] * (1.0 - severity * F64(traits(age).deaths) / 100.0)
+    @fish[age] = @fish[age - 1] * (1.0 - factor * F64(traits(age).deaths) / 100.0)
   }
 
   @fish[0] = young

@@ -22,16 +22,24 @@ const imagination_seed = 0
 // The true adult stock should be from `low` to `high` 9 times in 10.
 pub data Estimate { low: Tonnes, best: Tonnes, high: Tonnes }
 
-// An estimate for each of the logbook's springs, from what was known in that spring.
-pub fn estimates(logbook: Logbook) -> List<Estimate> uses nothing {
+pub data Assessment {
+  // One for each of the logbook's springs, from what was known in that spring.
+  estimates: List<Estimate>,
+  // What may be in the sea this spring. Each is as likely as any other.
+  guesses: List<Guess>,
+}
+
+pub fn estimates(logbook: Logbook) -> List<Estimate> uses nothing { assess(logbook).estimates }
+
+pub fn assess(logbook: Logbook) -> Assessment uses nothing {
   var rng = random.new(imagination_seed), found = List<Estimate>()
   var guesses = List.filled_by(guess_count, _ => Guess.new(edit rng))
   for at, spring in logbook.springs() {
     guesses = revised(guesses, logbook.past[..at].last(), spring, edit rng)
-    found.push(summary(guesses))
+    found.push(Estimate.of(guesses.map(guess => Int(guess.adults()))))
   }
 
-  found
+  Assessment { estimates: found, guesses }
 }
 
 // Takes the guesses through the last year, if there was one, and keeps those that explain it and
@@ -99,13 +107,15 @@ fn survivors(tried: [Guess], fits: [F64]) -> List<Guess> {
   })
 }
 
-fn summary(guesses: [Guess]) -> Estimate {
-  var stocks = guesses.map(guess => guess.adult_tonnes().to_int() else panic("a guess is finite"))
-  stocks.sort()
-  tail = stocks.size / 20
-  Estimate {
-    low: stocks[tail],
-    best: stocks[stocks.size / 2],
-    high: stocks[stocks.size - 1 - tail],
-  }
+// Sums up these equally likely stocks.
+pub fn Estimate.of(take stocks: List<Int>) -> Estimate {
+  (low, best, high) = percentiles(stocks)
+  Estimate { low, best, high }
+}
+
+// The 5th percentile, the median and the 95th.
+pub fn percentiles(take values: List<Int>) -> (Int, Int, Int) {
+  values.sort_by_int(value => value)
+  tail = values.size / 20
+  (values[tail], values[values.size / 2], values[values.size - 1 - tail])
 }

@@ -2,7 +2,7 @@
 //
 // Each year's luck is drawn whole from a generator of its own, including the luck of research that
 // the player may never buy. So no choice can shift what a later draw gives.
-import random
+import random { Rng }
 import ./biology { Severity, Spawning }
 import ./weather { Weather }
 
@@ -31,6 +31,11 @@ pub data Luck {
 
 pub fn luck_of(sea: Sea, year: Int) -> Luck uses nothing {
   var rng = random.stream(sea, year)
+  draw_luck(edit rng, year)
+}
+
+// The odds are in the handbook, so the scientist may draw imagined years by them too.
+pub fn draw_luck(edit rng: Rng, year: Int) -> Luck {
   Luck {
     weather: weather_for(rng.below(4)),
     price: rng.between(170, 230),

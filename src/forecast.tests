@@ -1,0 +1,82 @@
+import ./game { Game }
+import ./sea { Sea }
+import ./stock { Stock }
+import ./world { World }
+
+test chance {
+  0, 2000    => 0
+  1, 2000    => 1
+  29, 2000   => 1
+  30, 2000   => 2
+  1000, 2000 => 50
+  1999, 2000 => 99
+  2000, 2000 => 100
+}
+
+// A stock as the logbook opens, and the guess that has it right.
+fn known_stock(seed: u64) -> (Stock, Guess) {
+  var rng = random.new(seed), stock = Stock.new(), same_rng = random.new(seed)
+  for year in 1947..1957 {
+    young = biology.draw_spawning(edit rng, year).young.to_int() else panic("it's finite")
+    stock.pass_winter(biology.draw_severity(edit rng), year, young)
+  }
+
+  (stock, Guess.new(edit same_rng))
+}
+
+// The sea rounds to whole fish and whole tonnes, and a guess doesn't.
+fn is_close(imagined: Int, real: Int) -> Bool { (imagined - real).abs() <= 2 + real / 10_000 }
+
+// A closure kills the town at once. The largest quota meets the limits of the boats, and then of
+// the fish.
+test "a future goes as the real world does, if it has the same fish and luck" {
+  (seed, quota) = (u64(each(1..=20)), each(0, 30_000, 70_000, 150_000))
+  (stock, guess) = known_stock(seed)
+  var world = World { stock, town: Town.new() }, future = Future { guess, town: Town.new() }
+  var rng = random.new(seed + 100), has_met_danger = false
+  for year in 1957..1977 {
+    luck = sea.draw_luck(edit rng, year)
+    outcome = world.after_year(year, luck, if world.town.is_alive() { quota } else { 0 })
+    future.live_through(year, luck, quota)
+    world = outcome.world
+    has_met_danger = has_met_danger or world.stock.adult_tonnes() < 100_000
+    expect is_close(future.guess.landed(), outcome.landed.tonnes)
+    expect is_close(future.guess.adults(), world.stock.adult_tonnes())
+    expect future.boats() == if world.town.boats < 12 { 0 } else { world.town.boats }
+    expect future.has_met_danger == has_met_danger
+  }
+}
+
+test "this season has the weather and the price that everyone knows" {
+  guesses = List.filled(200, known_stock(1).1)
+  spring = Spring { year: 1961, weather: :calm, price: 230, trawl_survey: 1 }
+  expect of_quota(guesses, spring, Town.new(), 150_000, 1).landings == 150_000
+  stormy = of_quota(guesses, Spring { ..spring, weather: :stormy }, Town.new(), 150_000, 1)
+  expect 120_000 < stormy.landings < 130_000
+
+  // With 5.0M kr saved, 10.0M kr of upkeep takes 22,000 t at the best price.
+  expect of_quota(guesses, spring, Town.new(), 22_000, 1).boats == 40
+  expect of_quota(guesses, Spring { ..spring, price: 170 }, Town.new(), 22_000, 1).boats == 38
+}
+
+test "a closure spends the savings, then the boats, and then the town" {
+  game = Game.new(77)
+  forecasts = List.filled_by(5, at => game.forecast(0, at + 1))
+  expect forecasts.map(found => Int(found.landings)) == [0, 0, 0, 0, 0]
+  expect forecasts.map(found => Int(found.boats)) == [40, 26, 17, 0, 0]
+  expect forecasts.map(found => Int(found.town_dies)) == [0, 0, 0, 100, 100]
+}
+
+test "a short forecast is the start of a long one" (sea: Sea, quota: Quota, seasons: Seasons) {
+  game = Game.new(sea)
+  (short, long) = (game.forecast(quota, seasons), game.forecast(quota, 5))
+  expect short.stocks == long.stocks[..seasons] and short.landings == long.landings
+  expect short.landings <= quota and short.danger <= long.danger
+}
+
+// With other luck, the medians would differ by thousands of tonnes.
+test "every quota meets the same luck, so one more tonne makes next to no difference" {
+  game = Game.new(each(1..=3))
+  (less, more) = (game.forecast(60_000, 5).stocks[4], game.forecast(60_001, 5).stocks[4])
+  expect 0 <= less.best - more.best <= 10 and 0 <= less.high - more.high <= 10
+}

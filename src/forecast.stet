@@ -2,7 +2,7 @@
 // luck, and sums up the futures that come of that.
 import random
 import ./advice { danger_tonnes }
-import ./biology { Percent, Tonnes }
+import ./biology { Percent, Tonnes, adult_age }
 import ./guess { Guess }
 import ./logbook { Spring }
 import ./scientist { Estimate, percentiles }
@@ -75,6 +75,20 @@ pub fn of_quota(
     boats: median(futures.map(future => Int(future.boats()))),
     town_dies: chance(futures.count(future => not future.town.is_alive()), futures.size),
   }
+}
+
+// The fish that hatched in `year` and are alive now should be from `low` to `high` 9 times in 10.
+pub data YoungClass { year: Int, low: Size, best: Size, high: Size }
+
+// The classes that are too young to spawn in this year, oldest first.
+pub fn young_classes(guesses: [Guess], year: Int) -> List<YoungClass> uses nothing {
+  var classes = List<YoungClass>()
+  for age in reverse 1..adult_age {
+    (low, best, high) = percentiles(guesses.map(guess => guess.fish_aged(age)))
+    classes.push(YoungClass { year: year - age, low, best, high })
+  }
+
+  classes
 }
 
 fn median(take values: List<Int>) -> Int { percentiles(values).1 }

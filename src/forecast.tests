@@ -1,5 +1,6 @@
+import ./fishery { Fishery, Research }
 import ./game { Game }
-import ./sea { Sea }
+import ./sea { Sea, luck_of }
 import ./stock { Stock }
 import ./world { World }
 
@@ -79,4 +80,71 @@ test "every quota meets the same luck, so one more tonne makes next to no differ
   game = Game.new(each(1..=3))
   (less, more) = (game.forecast(60_000, 5).stocks[4], game.forecast(60_001, 5).stocks[4])
   expect 0 <= less.best - more.best <= 10 and 0 <= less.high - more.high <= 10
+}
+
+// A spring of some term: what can be seen then, and what's really there.
+data Scene { fishery: Fishery, guesses: List<Guess>, world: World }
+
+// The sea's number picks the mix of research, and how many seasons are fished at this quota first.
+// The scene is earlier if the town would die by then.
+fn Scene.new(sea: Sea, quota: Quota) -> Scene {
+  var fishery = Fishery.new(sea), world = World.new(sea)
+  for season in 0..=sea % 15 {
+    if season > 0 {
+      var next = copy fishery
+      next.advance(quota)
+      if next.is_over() { break }
+      fishery = next
+    }
+
+    for (research, is_wanted) in [
+      (Research.sonar_survey, sea % 2 == 1),
+      (Research.age_reading, sea % 4 >= 2),
+    ] {
+      if is_wanted and fishery.refusal(research) is none { fishery.buy(research) }
+    }
+  }
+
+  for entry in fishery.logbook.past {
+    year = entry.spring.year
+    world = world.after_year(year, luck_of(sea, year), entry.season.quota).world
+  }
+
+  Scene { fishery, guesses: scientist.assess(fishery.logbook).guesses, world }
+}
+
+// Where the truth lay, compared with a range.
+type Place = below | inside | above
+
+fn place_of(truth: Int, low: Int, high: Int) -> Place {
+  if truth < low { :below } else if truth > high { :above } else { :inside }
+}
+
+fn expect_honest(places: [Place]) {
+  (below, above) = (places.count(place => place is :below), places.count(place => place is :above))
+  expect places.size >= 400
+  expect 5 * places.size <= 100 * (below + above) <= 15 * places.size
+  expect min(below, above) * 100 >= places.size and max(below, above) * 100 <= 10 * places.size
+}
+
+// Most seas thrive under the first of these, and collapse under the second.
+const past_quotas: List<Quota> = [35_000, 90_000]
+
+test "each young class is in its 90% range about 9 times in 10, in good times and in a decline" {
+  set_time_limit(300s)
+  past_quota = each(past_quotas)
+  var by_age = List.filled(3, List<Place>())
+  for sea in 1..=400 {
+    scene = Scene.new(sea, past_quota)
+    year = scene.fishery.year()
+    classes = young_classes(scene.guesses, year)
+    expect classes.map(class => class.year) == [year - 3, year - 2, year - 1]
+    for at, class in classes {
+      real = scene.world.stock.classes.first_where(other => other.year == class.year)
+      by_age[at].push(place_of(real?.alive else panic("it hatched"), class.low, class.high))
+      expect class.low <= class.best <= class.high
+    }
+  }
+
+  for places in by_age { expect_honest(places) }
 }

@@ -2,7 +2,7 @@
 // weighed.
 import ./advice
 import ./fishery { Fishery, Research }
-import ./forecast { Forecast, Seasons }
+import ./forecast { Forecast, Seasons, YoungClass }
 import ./guess { Guess }
 import ./logbook { Season }
 import ./scientist { Assessment, Estimate }
@@ -57,6 +57,10 @@ pub fn Game.break_even_quota(self) -> Quota {
 // Where this quota leads, if it's held for this many seasons.
 pub fn Game.forecast(self, quota: Quota, seasons: Seasons) -> Forecast {
   forecast.of_quota(@guesses, @fishery.logbook.spring, @fishery.town(), quota, seasons)
+}
+
+pub fn Game.young_classes(self) -> List<YoungClass> {
+  forecast.young_classes(@guesses, @fishery.year())
 }
 
 // The same evidence brings the same advice, whichever sea it's from and whatever is really in it.

@@ -49,6 +49,10 @@ fn tonnes(fish: ByAge, from_age: Int = 1) -> F64 {
 // The adult stock, rounded down as the sea's is.
 pub fn Guess.adults(self) -> Tonnes { @adult_tonnes().to_int() else panic("a guess is finite") }
 
+pub fn Guess.fish_aged(self, age: Int) -> Int {
+  @fish[age - 1].to_int() else panic("a guess is finite")
+}
+
 // What the last season took.
 pub fn Guess.landed(self) -> Tonnes {
   tonnes(@last_catch).round().to_int() else panic("a guess is finite")

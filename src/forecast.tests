@@ -148,3 +148,64 @@ test "each young class is in its 90% range about 9 times in 10, in good times an
 
   for places in by_age { expect_honest(places) }
 }
+
+// What really comes of holding a quota for five seasons, on the scene's own sea.
+data Sequel { stocks: List<Int>, town: Town }
+
+fn Scene.sequel(self, quota: Quota) -> Sequel {
+  var world = copy @world, stocks = List<Int>()
+  for year in @fishery.year()..@fishery.year() + 5 {
+    allowed = if world.town.is_alive() { quota } else { 0 }
+    world = world.after_year(year, luck_of(@fishery.sea, year), allowed).world
+    stocks.push(world.stock.adult_tonnes())
+  }
+
+  Sequel { stocks, town: world.town }
+}
+
+data Bet { percent: Percent, came_true: Bool }
+
+// Unlikely, even and likely bets are judged apart. In each group, the number that came true has to
+// be within 3.5 standard deviations of what their chances add up to. Some 80 groups are judged, so
+// perfect odds would fail a limit of 3 about one time in five.
+fn expect_fair(bets: [Bet]) {
+  for (least, most) in [(0, 0), (1, 33), (34, 66), (67, 99), (100, 100)] {
+    var surplus = 0.0, variance = 0.0
+    for bet in bets.filter(bet => least <= bet.percent <= most) {
+      probability = F64(bet.percent) / 100.0
+      surplus += (if bet.came_true { 1.0 } else { 0.0 }) - probability
+      variance += probability * (1.0 - probability)
+    }
+
+    expect surplus.abs() <= 3.5 * variance.sqrt()
+  }
+}
+
+test "a held quota's ranges and chances are honest, in good times and in a decline" {
+  set_time_limit(600s)
+  past_quota = each(past_quotas)
+  scenes = List.filled_by(400, at => Scene.new(at + 1, past_quota))
+  var doubtful_dangers = 0, doubtful_deaths = 0
+  for quota in [0, 5000, 45_000, 90_000, 110_000, 130_000, 150_000] {
+    var by_spring = List.filled(5, List<Place>()), dangers = List<Bet>(), deaths = List<Bet>()
+    for scene in scenes {
+      found = of_quota(scene.guesses, scene.fishery.logbook.spring, scene.fishery.town(), quota, 5)
+      real = scene.sequel(quota)
+      for at, stock in found.stocks {
+        by_spring[at].push(place_of(real.stocks[at], stock.low, stock.high))
+      }
+
+      met_danger = real.stocks.any(tonnes => tonnes < 100_000)
+      dangers.push(Bet { percent: found.danger, came_true: met_danger })
+      deaths.push(Bet { percent: found.town_dies, came_true: real.town.boats < 12 })
+    }
+
+    for places in by_spring { expect_honest(places) }
+    expect_fair(dangers)
+    expect_fair(deaths)
+    doubtful_dangers += dangers.count(bet => 0 < bet.percent < 100)
+    doubtful_deaths += deaths.count(bet => 0 < bet.percent < 100)
+  }
+
+  expect doubtful_dangers >= 400 and doubtful_deaths >= 40
+}

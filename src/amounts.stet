@@ -1,10 +1,12 @@
 // How amounts are written on the screen.
 
 // To the nearest thousand, or the nearest hundred if it's under 10,000. Under 100, it's exact.
-pub fn tonnes(amount: Size) -> Text {
+pub fn rounded(amount: Size) -> Int {
   step = if amount < 100 { 1 } else if amount < 10_000 { 100 } else { 1000 }
-  "{((amount + step / 2) / step * step).with_commas()} t"
+  (amount + step / 2) / step * step
 }
+
+pub fn tonnes(amount: Size) -> Text { "{rounded(amount).with_commas()} t" }
 
 pub fn range(low: Size, high: Size) -> Text { "{tonnes(low).trim_suffix(" t")}–{tonnes(high)}" }
 

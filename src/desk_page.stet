@@ -36,7 +36,7 @@ pub fn show(edit app: App) {
   ui.separator()
   quota_line(app.game)
   if app.notice.is_empty() {
-    outlook_line(app.game)
+    money_line(app.game)
   } else {
     ui.label(" {app.notice}", style: ink.warning)
   }
@@ -191,13 +191,20 @@ fn quota_line(game: Game) {
   })
 }
 
-// What the quota would do to the town, which the player can know. What it does to the fish, they
-// can't.
-fn outlook_line(game: Game) {
+// What this season would do to the town. The sums use the landings as they're written, so that the
+// player can check them.
+fn money_line(game: Game) {
   town = game.fishery.town()
   price = game.fishery.logbook.spring.price
-  profit = town.profit(game.quota, price)
-  after = town.after_season(game.quota, price)
+  likely = amounts.rounded(game.forecast(game.quota, 1).landings)
+  (premise, landed) = if likely < game.quota {
+    ("Likely landings are {tonnes(likely)}:", likely)
+  } else {
+    ("If it's all landed,", Int(game.quota))
+  }
+
+  profit = town.profit(landed, price)
+  after = town.after_season(landed, price)
   loses = "the fleet loses {millions(-profit)} kr"
   lost = town.boats - after.boats
   (words, style) = if profit >= 0 {
@@ -210,5 +217,5 @@ fn outlook_line(game: Game) {
     ("{loses}, and the town dies", ink.bad)
   }
 
-  ui.label(" If it's all landed, {words}.", style: style)
+  ui.label(" {premise} {words}.", style: style)
 }

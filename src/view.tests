@@ -597,3 +597,54 @@ test "a small loss that costs a boat isn't shown as no loss" {
   expect screen.lines()[22].trim()
     == "If it's all landed, the fleet loses 18,000 kr and 1 boat, for good."
 }
+
+fn Player.money_line(edit self) -> Text { @screen().lines()[22].trim() }
+
+test "the desk doesn't promise money from fish that aren't there" {
+  var player = Player.new(sea: 5)
+  screen = player.press(up.repeat(7) + "\r".repeat(10))
+  expect side_panel_lines(screen).has("Adult stock 700 t") and screen.contains("13 of 40")
+  likely = figure(player.money_line().words().list()[3])
+  expect likely < 5000 and not screen.contains("clears 16.5M kr")
+  expect player.money_line()
+    .starts_with("Likely landings are {likely.with_commas()} t: the fleet loses")
+  expect player.money_line().ends_with(", and the town dies.")
+}
+
+// The handbook's rules for the town's money, in the desk's words.
+fn handbook_fate(fishery: Fishery, landed: Int) -> Text {
+  (town, price) = (fishery.town(), fishery.logbook.spring.price)
+  profit = landed * price - max(landed - 60_000, 0) * price / 2 - town.boats * 250_000
+  if profit >= 0 { return "clears {amounts.millions(profit)} kr" }
+  loses = "loses {amounts.millions(-profit)} kr"
+  lost = (-profit - town.savings).ceil_div(750_000)
+  if lost <= 0 { return "{loses}, out of its savings" }
+  if town.boats - lost < 12 { return "{loses}, and the town dies" }
+  "{loses} and {lost.with_noun("boat", "boats")}, for good"
+}
+
+test "the money line goes by the likely landings just when they're written as under the quota" {
+  set_time_limit(120s)
+  var player = Player.new(sea: each(5, 77, 4321)), short = 0, whole = 0
+  while not player.app.game.fishery.is_over() {
+    // About here, the fleet or the fish stop being enough.
+    most = min(player.app.game.forecast(150_000, 1).landings, 149_000) / 1000 * 1000
+    for quota in [0, 50_000, most, most + 1000, 150_000] {
+      player.app.game.quota = quota
+      written = amounts.tonnes(player.app.game.forecast(quota, 5).landings)
+      likely = figure(written.trim_suffix(" t"))
+      fate = handbook_fate(player.app.game.fishery, likely)
+      if likely < quota {
+        expect player.money_line() == "Likely landings are {written}: the fleet {fate}."
+        short += 1
+      } else {
+        expect player.money_line() == "If it's all landed, the fleet {fate}."
+        whole += 1
+      }
+    }
+
+    _ = player.press("\r")
+  }
+
+  expect short >= 10 and whole >= 10
+}

@@ -9,6 +9,7 @@ pub table Page | title: Str {
   logbook      | "Logbook"
   ages         | "Ages"
   handbook     | "Handbook"
+  outlook      | "Outlook"
   truth        | "Truth"
   ledger       | "Ledger"
   compare      | "Compare"
@@ -38,7 +39,7 @@ pub fn App.pages(self) -> List<Page> {
   if @game.fishery.is_over() {
     [:truth, :logbook, :ages, :handbook, :ledger, :compare]
   } else {
-    [:desk, :logbook, :ages, :handbook]
+    [:desk, :logbook, :ages, :handbook, :outlook]
   }
 }
 

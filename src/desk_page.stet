@@ -44,13 +44,17 @@ pub fn show(edit app: App) {
   handle_keys(edit app)
 }
 
-fn handle_keys(edit app: App) {
+pub fn handle_quota_keys(edit app: App) {
   if ui.is_pressed(:right) or ui.is_pressed(:char('+')) { app.adjust_quota(quota_step) }
   if ui.is_pressed(:left) or ui.is_pressed(:char('-')) { app.adjust_quota(-quota_step) }
   if ui.is_pressed(:up) { app.adjust_quota(10 * quota_step) }
   if ui.is_pressed(:down) { app.adjust_quota(-10 * quota_step) }
   if ui.is_pressed(:char('m')) { app.match_advice() }
   if ui.is_pressed(:char('b')) { app.break_even() }
+}
+
+fn handle_keys(edit app: App) {
+  handle_quota_keys(edit app)
   if ui.is_pressed(:char('s')) { app.buy(:sonar_survey) }
   if ui.is_pressed(:char('a')) { app.examine_ages() }
   if ui.is_pressed(:enter) { app.advance() }

@@ -1,8 +1,9 @@
 // The manager's desk: a fishery, what the scientist makes of it, and the quota that's being
 // weighed.
 import ./advice
+import ./calendar
 import ./fishery { Fishery, Research }
-import ./forecast { Forecast, Seasons, YoungClass }
+import ./forecast { Forecast, Seasons, YoungClass, max_seasons }
 import ./guess { Guess }
 import ./logbook { Season }
 import ./scientist { Assessment, Estimate }
@@ -52,6 +53,13 @@ pub fn Game.skippers_quota(self) -> Quota { advice.skippers_quota(@last_season()
 
 pub fn Game.break_even_quota(self) -> Quota {
   advice.break_even_quota(@fishery.town().boats, @fishery.logbook.spring.price)
+}
+
+// How far the Outlook looks.
+pub fn Game.seasons_ahead(self) -> Seasons {
+  require not @fishery.is_over()
+
+  min(max_seasons, calendar.last_managed + 1 - @fishery.year())
 }
 
 // Where this quota leads, if it's held for this many seasons.

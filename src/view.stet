@@ -10,6 +10,7 @@ import ./handbook_page
 import ./ink
 import ./ledger_page
 import ./logbook_page
+import ./outlook_page
 import ./sea { any_sea }
 import ./truth_page
 
@@ -35,6 +36,7 @@ fn screen(edit app: App) {
     :logbook => logbook_page.show(app.game.fishery.logbook)
     :ages => ages_page.show(app.game.fishery.logbook)
     :handbook => handbook_page.show()
+    :outlook => outlook_page.show(edit app)
     :truth => truth_page.show(edit app)
     :ledger => ledger_page.show(app.game.fishery.truth()?.classes else panic("the term is over"))
     :compare => compare_page.show(edit app)
@@ -75,7 +77,7 @@ fn heading(app: App) {
   progress = if fishery.is_over() {
     ""
   } else {
-    " · {year}, year {year - first_managed + 1} of {term_years}"
+    " · {year} ({year - first_managed + 1} of {term_years})"
   }
 
   ui.row(() => {
@@ -96,6 +98,15 @@ fn keys_for(page: Page) -> List<(Str, Str)> {
       ("s", "sonar"),
       ("a", "ages"),
       ("Enter", "fish"),
+      ("?", "help"),
+      ("q", "quit"),
+    ]
+    :outlook => [
+      ("←→↑↓", "quota"),
+      ("m", "advice"),
+      ("b", "break-even"),
+      ("Tab", "next page"),
+      ("Esc", "back"),
       ("?", "help"),
       ("q", "quit"),
     ]

@@ -41,7 +41,7 @@ fn screen_after(keys: Str) -> Text {
 
 test "the desk shows the year, the advice and the reports" {
   screen = screen_after("")
-  expect screen.contains("Sea 1 · 1961, year 1 of 25") and screen.contains("Quota  85,000 t")
+  expect screen.contains("Sea 1 · 1961 (1 of 25)") and screen.contains("Quota  85,000 t")
   expect screen.contains("Advised quota") and screen.contains("never seen so many herring")
 }
 
@@ -93,12 +93,12 @@ test "a tall terminal shows the quay emptying" {
   expect player.press("{down.repeat(9)}\r\r").count("◢") == 26
 }
 
-test "Enter fishes the year" { expect screen_after("\r\r").contains("1963, year 3 of 25") }
+test "Enter fishes the year" { expect screen_after("\r\r").contains("1963 (3 of 25)") }
 
 test "quitting in the middle of a term asks first" {
   var player = Player.new()
   expect player.press("q").contains("Resign?") and not player.session.has_quit()
-  expect player.press("\rn").contains("1961, year 1") and not player.session.has_quit()
+  expect player.press("\rn").contains("1961 (1 of 25)") and not player.session.has_quit()
   _ = player.press("qy")
   expect player.session.has_quit()
 }
@@ -267,7 +267,7 @@ test "whatever is pressed, every page can be drawn and nothing is cut off" {
   set_time_limit(120s)
   (sea, size) = each((2, (80, 24)), (3, (80, 24)), (4, (81, 25)), (5, (132, 43)), (6, (250, 70)))
   var player = Player { app: App.new(sea), session: ui.Session.new(size) }, rng = random.new(sea)
-  keys = "{up} {down} {down} {left} {right} \r \r \r \t \x1b 1 1 1 1 2 3 4 5 6 m m s a r"
+  keys = "{up} {down} {down} {left} {right} \r \r \r \t \x1b 1 1 1 1 2 3 4 5 6 m m b s a r"
   var endings = 0
   for _ in 0..600 {
     screen = player.press(rng.choice(keys.split(' ').list()) else panic("there are keys"))
@@ -647,4 +647,117 @@ test "the money line goes by the likely landings just when they're written as un
   }
 
   expect short >= 10 and whole >= 10
+}
+
+const row_names = ["Closure", "Break-even", "The advice", "Skippers", "Your quota"]
+
+// The figures in each of the Outlook's rows: the quota, the landings, the stock, its range, the
+// danger, the boats and the town's death.
+fn outlook_rows(screen: Str) -> List<List<Text>> {
+  lines = screen.lines()
+  first = lines.find_where(line => line.starts_with("│ Closure")) else panic("there's no table")
+  List.filled_by(5, at => {
+    line = lines[first + at].strip_prefix("│ {row_names[at]} ") else panic("a row is missing")
+    line.replace("│", " ").words().map(word => "{word}")
+  })
+}
+
+test "the Outlook has five quotas, and a closure kills the town" {
+  var player = Player.new(sea: 77)
+  screen = player.press("5")
+  rows = outlook_rows(screen)
+  expect rows.map(row => figure(row[0])) == [0, 56_000, 89_000, 94_000, 85_000]
+  expect screen.contains("If each quota is held for 5 seasons, to the spring of 1966")
+  expect rows[0][1] == "0" and rows[0][5..] == ["0", "100%"]
+}
+
+test "the Outlook shares the desk's quota and its keys, but doesn't research or fish" {
+  var player = Player.new(sea: 77)
+  for (keys, quota) in [("5{up}", 95_000), ("{down}{down}{left}", 74_000), ("{right}++-", 76_000)] {
+    expect figure(outlook_rows(player.press(keys))[4][0]) == quota
+  }
+
+  advised = outlook_rows(player.press("m"))
+  expect advised[4] == advised[2]
+  screen = player.press("b")
+  expect outlook_rows(screen)[4] == outlook_rows(screen)[1]
+  for key in ["\r", "s", "a"] { expect player.press(key) == screen }
+  desk = player.press("\x1b")
+  expect desk.contains("Quota  56,000 t") and side_panel_lines(desk).has("Budget 150,000 kr")
+  expect player.money_line() == "If it's all landed, the fleet clears 24,000 kr."
+}
+
+test "research revises the outlook at once, and looking again doesn't" {
+  var player = Player.new(sea: 77)
+  before = outlook_rows(player.press("5b"))
+  desk = player.press("1{each("s", "a1")}")
+  screen = player.press("5")
+  after = outlook_rows(screen)
+  expect after[0][2..4] != before[0][2..4] and after[4][2..4] != before[4][2..4]
+  expect side_panel_lines(desk).has("Advised quota {after[2][0]} t")
+  expect player.press("2\x1b") == desk and player.press("5") == screen
+}
+
+test "the Outlook gives no hope to a town whose fish are gone" {
+  var player = Player.new(sea: 5)
+  screen = player.press(up.repeat(7) + "\r".repeat(10) + "5")
+  expect outlook_rows(screen)[4][4..] == ["100%", "0", "100%"]
+}
+
+test "the Outlook looks five seasons ahead, or to the end of the term, and then goes" {
+  set_time_limit(120s)
+  var player = Player.new(sea: 5)
+  for year in 1961..=1985 {
+    screen = player.press("m5")
+    rows = outlook_rows(screen)
+    last = min(year + 5, 1986)
+    expect screen.contains(
+      "for {(last - year).with_noun("season", "seasons")}, to the spring of {last}"
+    )
+    if year == 1970 { expect rows[1][0] == "43,000" }
+    if year == 1985 {
+      expect rows[1][0] == "34,000" and rows[0][5..] == ["29", "0%"]
+    }
+
+    _ = player.press("1\r")
+  }
+
+  expect not player.screen().contains("Outlook") and player.press("5").contains("Swimming")
+}
+
+test "in every spring, each of the Outlook's rows has its quota's forecast" {
+  set_time_limit(120s)
+  var player = Player.new(sea: 4321)
+  player.play_varied_term((edit at_desk) => {
+    game = copy at_desk.app.game
+    quotas = [
+      0,
+      game.break_even_quota(),
+      game.scientists_quota(),
+      game.skippers_quota(),
+      game.quota,
+    ]
+    for at, row in outlook_rows(at_desk.press("5")) {
+      found = game.forecast(quotas[at], min(5, 1986 - game.fishery.year()))
+      stock = found.stocks[found.stocks.size - 1]
+      expect "{row[0]} {row[1]} t {row[2]} t {row[3]} t {row[4..].join(" ")}"
+        == "{quotas[at].with_commas()} {amounts.tonnes(found.landings)} {amounts.tonnes(stock.best)} "
+          + "{amounts.range(stock.low, stock.high)} {found.danger}% {found.boats} {found.town_dies}%"
+    }
+
+    _ = at_desk.press("1")
+  })
+}
+
+test "the heading has room for five pages, the largest sea and the year" {
+  var player = Player.new(sea: 999_999)
+  _ = player.press("m\r".repeat(9))
+  for key in ["1", "2", "3", "4", "5"] {
+    screen = player.press(key)
+    expect has_line(
+      screen,
+      "1 Desk 2 Logbook 3 Ages 4 Handbook 5 Outlook Sea 999999 · 1970 (10 of 25)",
+    )
+    expect not screen.contains("…")
+  }
 }

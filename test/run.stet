@@ -36,7 +36,7 @@ fn main() {
   // The sea is a random one, so the town may die before the 25 years are up.
   for year in 1..=25 {
     terminal.add("sa1m\r".bytes)
-    shown = wait_for(terminal, edit screen, ["year {year + 1} of 25", "1 Truth"])
+    shown = wait_for(terminal, edit screen, ["({year + 1} of 25)", "1 Truth"])
     if shown.contains("1 Truth") { break }
   }
 
@@ -44,7 +44,7 @@ fn main() {
   terminal.add("6".bytes)
   _ = wait_for(terminal, edit screen, ["Same sea, same luck"])
   terminal.add("r".bytes)
-  _ = wait_for(terminal, edit screen, ["1961, year 1 of 25"])
+  _ = wait_for(terminal, edit screen, ["1961 (1 of 25)"])
   terminal.add("qy".bytes)
 
   // Read to the end, since it can't end while the terminal's buffer is full.

@@ -16,14 +16,24 @@ pub fn millions(amount: Int) -> Text {
   "{(F64(amount) / 1_000_000.0).to_fixed(1)}M"
 }
 
+// A number of fish that's only roughly known.
+pub fn fish(count: Size) -> Text {
+  if count < 1_000_000 { return rounded(count).with_commas() }
+  if count < 10_000_000 { return millions(count) }
+  "{((count + 500_000) / 1_000_000).with_commas()}M"
+}
+
 expect tonnes(0) == "0 t"
 expect tonnes(1250) == "1,300 t"
 expect tonnes(447_499) == "447,000 t"
 expect range(9000, 20_400) == "9,000–20,000 t"
 expect millions(4_260_000) == "4.3M"
 
+expect [7, 58_913, 2_140_000, 2_247_900_000].map(count => fish(count))
+  == ["7", "59,000", "2.1M", "2,248M"]
+
 test "only nothing is written as nothing" (amount: u32) {
-  for written in [millions(amount), tonnes(amount)] {
+  for written in [millions(amount), tonnes(amount), fish(amount)] {
     expect written.bytes.any(byte => byte is '1'..='9') == (amount > 0)
   }
 }

@@ -15,21 +15,22 @@ const braille_bits = [[0x01, 0x02, 0x04, 0x40], [0x08, 0x10, 0x20, 0x80]]
 const bar_tops = [" ", "▁", "▂", "▃", "▄", "▅", "▆", "▇", "█"]
 
 // The years along the bottom. A series has a value for each from the first, and may stop early.
-pub data Years { first: Int, count: Int where it >= 2 }
+// `margin` columns are left free after the last year.
+pub data Years { first: Int, count: Int where it >= 2, margin: Size = 0 }
 
 // The dot at which the year in this position of a series is drawn.
 fn Years.dot(self, at: Int, frame: Frame) -> Int {
-  gutter * dots_across + at * ((frame.columns - gutter) * dots_across - 1) / (@count - 1)
+  gutter * dots_across + at * ((frame.columns - gutter - @margin) * dots_across - 1) / (@count - 1)
 }
 
 fn Years.column(self, at: Int, frame: Frame) -> Int { @dot(at, frame) / dots_across }
 
-// Labels every fifth year.
-pub fn Years.draw_axis(self, edit frame: Frame, row: Int) {
+// Labels the years that are multiples of `step`.
+pub fn Years.draw_axis(self, edit frame: Frame, row: Int, step: Int = 5) {
   for at in 0..@count {
     year = @first + at
     left = min(@column(at, frame) - 1, frame.columns - 4)
-    if year % 5 == 0 { frame.put(left, row, "{year}", ink.faint) }
+    if year % step == 0 { frame.put(left, row, "{year}", ink.faint) }
   }
 }
 

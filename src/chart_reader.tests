@@ -11,14 +11,21 @@ pub type Chart {
   years: Int,
 }
 
-// The plot should span this many years from 1957, and its labels have to agree.
-pub fn Chart.new(screen: Str, years: Int) -> Chart {
+// The plot should span this many years from `first`, and its labels have to agree. Those are `step`
+// years apart. `margin` columns follow the last year.
+pub fn Chart.new(
+  screen: Str,
+  years: Int,
+  first: Int = 1957,
+  step: Int = 5,
+  margin: Int = 0,
+) -> Chart {
   lines = screen.lines()
   zero = lines.find_where(line => line.starts_with("│   0 ┤")) else panic("there's no chart")
   right = lines[1].char_list().find('╮') else panic("the chart has no panel")
   rows = lines[2..zero + 1].reversed().map(line => line.char_list())
   chart = Chart {
-    levels: rows.map(row => copy row[7..right]),
+    levels: rows.map(row => copy row[7..right - margin]),
     tonnes_a_level: scale_label(lines[zero - 2]) / 2,
     years,
   }
@@ -27,9 +34,10 @@ pub fn Chart.new(screen: Str, years: Int) -> Chart {
     expect scale_label(lines[zero - level]) == level * chart.tonnes_a_level
   }
 
-  axis = copy lines[zero + 1].char_list()[7..right]
-  for year in 1960..1957 + years by 5 {
-    left = min(chart.column(year - 1957) - 1, axis.size - 4)
+  axis = copy lines[zero + 1].char_list()[..right]
+  for year in first..first + years {
+    if year % step != 0 { continue }
+    left = min(7 + chart.column(year - first) - 1, axis.size - 4)
     expect axis[left..left + 4] == "{year}".char_list()
   }
 
@@ -83,6 +91,19 @@ pub fn Chart.expect_band(self, lows: [Int], highs: [Int]) {
       cell = row[@column(at)]
       if @level(lows[at]) <= level <= @level(highs[at]) { expect cell is not ' ' | '╌' }
       if cell == '░' { expect @reach(lows, at).0 <= level <= @reach(highs, at).1 }
+    }
+  }
+}
+
+// A dashed line runs across at this amount and nowhere else, over all but the solid line. It's then
+// rubbed out, so that what it crosses can be read.
+pub fn Chart.expect_level_on_top(edit self, tonnes: Int) {
+  dashed = @level(tonnes)
+  expect dashed < @levels.size
+  for level, edit row in @levels {
+    for edit cell in row {
+      expect is_line(cell) or (cell == '╌') == (level == dashed)
+      if cell == '╌' { cell = '?' }
     }
   }
 }

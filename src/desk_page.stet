@@ -10,6 +10,7 @@ import ./fishery { Fishery, Research }
 import ./game { Game }
 import ./ink
 import ./reports
+import ./scientist { Estimate }
 import ./town { Boats, full_fleet }
 import ./world { max_quota }
 
@@ -110,13 +111,16 @@ fn fact(name: Str, value: Str, style: Style = ink.plain) {
 }
 
 fn scientist_panel(game: Game) {
-  estimate = game.estimate()
   ui.panel("Scientist", padding: (1, 0), () => {
-    fact("Adult stock", tonnes(estimate.best), ink.estimate)
-    doubt = if estimate.low < danger_tonnes { ink.bad } else { ink.plain }
-    fact("90%", amounts.range(estimate.low, estimate.high), doubt)
+    stock_facts(game.estimate())
     fact("Advised quota", tonnes(game.scientists_quota()), ink.strong)
   })
+}
+
+pub fn stock_facts(estimate: Estimate) {
+  fact("Adult stock", tonnes(estimate.best), ink.estimate)
+  doubt = if estimate.low < danger_tonnes { ink.bad } else { ink.plain }
+  fact("90%", amounts.range(estimate.low, estimate.high), doubt)
 }
 
 fn research_panel(fishery: Fishery) {

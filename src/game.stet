@@ -16,6 +16,8 @@ pub type Game {
   pub readonly estimates: List<Estimate>,
   // What the scientist thinks may be in the sea this spring. Forecasts start from these.
   guesses: List<Guess>,
+  // For each of the player's seasons, the next spring's stock as forecast when the quota was set.
+  pub readonly forecasts: List<Estimate> = [],
   pub quota: Quota,
 }
   // The estimates and guesses come from the logbook alone, and are never behind it.
@@ -86,6 +88,7 @@ pub fn Game.adjust_quota(edit self, tonnes: i32) { @quota = (@quota + tonnes).cl
 pub fn Game.buy(edit self, research: Research) {
   claim succeeds == ((old @fishery).refusal(research) is none)
   claim if fails { identical(self, old self) }
+  claim @forecasts == old @forecasts
   claim if succeeds {
     @fishery.has_done(research) and @fishery.budget == old @fishery.budget - research.cost
   }
@@ -99,6 +102,10 @@ pub fn Game.advance(edit self) {
   claim @fishery.logbook.last_season() is some(season)
     and season.landed <= season.quota == old @quota
 
+  // The forecast that's kept is for the quota that was fished, from before the season.
+  claim @forecasts == old @forecasts + [(old self).forecast(old @quota, 1).stocks[0]]
+
+  @forecasts.push(@forecast(@quota, 1).stocks[0])
   @fishery.advance(@quota)
   Assessment { estimates, guesses } = scientist.assess(@fishery.logbook)
   (@estimates, @guesses) = (estimates, guesses)

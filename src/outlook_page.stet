@@ -1,13 +1,15 @@
 // The scientist's forecasts: where each of five quotas leads, if it's held.
 import extra/term_ui as ui
-import extra/tui { Style }
+import extra/tui { Frame, Run, Style }
 import ./advice { danger_tonnes }
-import ./amounts { rounded, tonnes }
+import ./amounts { fish, rounded, tonnes }
 import ./app { App }
+import ./chart { Plot, Years }
 import ./desk_page
-import ./forecast { Forecast }
+import ./forecast { Forecast, YoungClass }
 import ./game { Game }
 import ./ink
+import ./scientist { Estimate }
 import ./world { Quota }
 
 const name_width = 10
@@ -17,9 +19,64 @@ const widths = [8, 9, 10, 20, 8, 6, 5]
 
 pub fn show(edit app: App) {
   mine = app.game.forecast(app.game.quota, app.game.seasons_ahead())
+  year = app.game.fishery.year()
+  ui.row(height: :fill, () => {
+    ui.panel("Adults at your quota, in 1,000 t", width: :fill, () => {
+      ui.canvas((edit frame) => draw_stocks(edit frame, year, [app.game.estimate()] + mine.stocks))
+      legend()
+    })
+
+    ui.column(width: :fixed(37), () => {
+      ui.panel("Next spring, at your quota", padding: (1, 0), () => {
+        desk_page.stock_facts(mine.stocks[0])
+      })
+
+      young_panel(app.game.young_classes())
+    })
+  })
+
   options_panel(app.game, mine)
-  ui.spacer()
   desk_page.handle_quota_keys(edit app)
+}
+
+// `stocks` starts with this spring's.
+fn draw_stocks(edit frame: Frame, year: Int, stocks: [Estimate]) {
+  // The danger line shows in the margin even if the stock's line runs along it.
+  years = Years { first: year, count: stocks.size, margin: 2 }
+  highs = stocks.map(stock => Int(stock.high))
+  plot = Plot.new(years, frame.rows - 1, max(highs.max() else 0, danger_tonnes))
+  plot.draw_scale(edit frame)
+  plot.draw_band(edit frame, stocks.map(stock => Int(stock.low)), highs, ink.doubt)
+
+  // The band spans the whole plot, so it would hide the danger line just when that matters.
+  plot.draw_level(edit frame, danger_tonnes, ink.danger)
+  plot.draw_line(edit frame, stocks.map(stock => Int(stock.best)), ink.estimate)
+  years.draw_axis(edit frame, frame.rows - 1, step: 1)
+}
+
+fn legend() {
+  ui.styled_text(
+    [
+      Run { text: " ⠶ likely", style: ink.estimate },
+      Run { text: "  ░ 90%", style: ink.doubt },
+      Run { text: "  ╌ danger", style: ink.danger },
+    ],
+    wraps: false,
+  )
+}
+
+fn young_panel(classes: [YoungClass]) {
+  ui.panel("Fish too young to spawn", height: :fill, padding: (1, 0), () => {
+    young_line("Hatched", "Likely", "90% range", ink.strong)
+    for class in classes {
+      range = "{fish(class.low)}–{fish(class.high)}"
+      young_line("{class.year}", fish(class.best), range, ink.plain)
+    }
+  })
+}
+
+fn young_line(year: Str, likely: Str, range: Str, style: Style) {
+  ui.label("{year.pad_end(7)}{likely.pad_start(8)}{range.pad_start(18)}", style: style)
 }
 
 fn options_panel(game: Game, mine: Forecast) {

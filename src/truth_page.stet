@@ -33,6 +33,12 @@ pub fn show(edit app: App) {
       "The truth was inside the scientist's range in {hits(attempt.adults, estimates)} springs "
         + "of {estimates.size}."
     )
+    forecasts = app.game.forecasts
+    foreseen = hits(attempt.adults.last_items(forecasts.size), forecasts)
+    ui.label(
+      "It was inside the range forecast the year before in "
+        + "{foreseen.with_noun("spring", "springs")} of {forecasts.size}."
+    )
     marks = attempt.score
     par = app.entries[Int(Adviser.scientist)].attempt.score.total()
     ui.label(

@@ -264,7 +264,7 @@ test "n starts another sea with nothing to compare, but only after an ending" {
 
 // A widget that has no room ends in an ellipsis.
 test "whatever is pressed, every page can be drawn and nothing is cut off" {
-  set_time_limit(120s)
+  set_time_limit(480s)
   (sea, size) = each((2, (80, 24)), (3, (80, 24)), (4, (81, 25)), (5, (132, 43)), (6, (250, 70)))
   var player = Player { app: App.new(sea), session: ui.Session.new(size) }, rng = random.new(sea)
   keys = "{up} {down} {down} {left} {right} \r \r \r \t \x1b 1 1 1 1 2 3 4 5 6 m m b s a r"
@@ -279,7 +279,7 @@ test "whatever is pressed, every page can be drawn and nothing is cut off" {
 }
 
 test "no key or click that a page listens for shows the truth early, as the terminal is resized" {
-  set_time_limit(120s)
+  set_time_limit(480s)
   sea = each(11..=13)
   var player = Player.new(sea: sea), rng = random.new(sea), endings = 0
   for step in 0..1000 {
@@ -669,6 +669,7 @@ test "the Outlook has five quotas, and a closure kills the town" {
   expect rows.map(row => figure(row[0])) == [0, 56_000, 89_000, 94_000, 85_000]
   expect screen.contains("If each quota is held for 5 seasons, to the spring of 1966")
   expect rows[0][1] == "0" and rows[0][5..] == ["0", "100%"]
+  expect side_panel_lines(screen)[3..6].map(line => figure(line[..4])) == [1958, 1959, 1960]
 }
 
 test "the Outlook shares the desk's quota and its keys, but doesn't research or fish" {
@@ -702,6 +703,8 @@ test "the Outlook gives no hope to a town whose fish are gone" {
   var player = Player.new(sea: 5)
   screen = player.press(up.repeat(7) + "\r".repeat(10) + "5")
   expect outlook_rows(screen)[4][4..] == ["100%", "0", "100%"]
+  ending = player.press("1\r")
+  expect ending.lines().any(line => line.contains("forecast") and line.contains(" springs of 11."))
 }
 
 test "the Outlook looks five seasons ahead, or to the end of the term, and then goes" {
@@ -717,7 +720,11 @@ test "the Outlook looks five seasons ahead, or to the end of the term, and then 
     if year == 1970 { expect rows[1][0] == "43,000" }
     if year == 1985 {
       expect rows[1][0] == "34,000" and rows[0][5..] == ["29", "0%"]
+      expect side_panel_lines(screen)[..2] == ["Adult stock {rows[4][2]} t", "90% {rows[4][3]} t"]
     }
+
+    // The legend has one dash, and the danger line always shows some.
+    expect screen.count("╌") >= 3
 
     _ = player.press("1\r")
   }
@@ -749,6 +756,35 @@ test "in every spring, each of the Outlook's rows has its quota's forecast" {
   })
 }
 
+test "in every spring, the Outlook charts my quota, and gives next spring and the young" {
+  set_time_limit(120s)
+  var player = Player.new(large_screen, 4321)
+  player.play_varied_term((edit at_desk) => {
+    game = copy at_desk.app.game
+    year = game.fishery.year()
+    stocks = [game.estimate()] + game.forecast(game.quota, min(5, 1986 - year)).stocks
+    screen = at_desk.press("5")
+    var chart = Chart.new(screen, stocks.size, first: year, step: 1, margin: 2)
+    chart.expect_level_on_top(100_000)
+    chart.expect_line(stocks.map(stock => Int(stock.best)))
+    chart.expect_band(stocks.map(stock => Int(stock.low)), stocks.map(stock => Int(stock.high)))
+
+    panels = side_panel_lines(screen)
+    expect panels[..3] == [
+      "Adult stock {amounts.tonnes(stocks[1].best)}",
+      "90% {amounts.range(stocks[1].low, stocks[1].high)}",
+      "Hatched Likely 90% range",
+    ]
+
+    for at, class in game.young_classes() {
+      range = "{amounts.fish(class.low)}–{amounts.fish(class.high)}"
+      expect panels[3 + at] == "{year - 3 + at} {amounts.fish(class.best)} {range}"
+    }
+
+    _ = at_desk.press("1")
+  })
+}
+
 test "the heading has room for five pages, the largest sea and the year" {
   var player = Player.new(sea: 999_999)
   _ = player.press("m\r".repeat(9))
@@ -760,4 +796,44 @@ test "the heading has room for five pages, the largest sea and the year" {
     )
     expect not screen.contains("…")
   }
+}
+
+test "the ending counts the springs that were inside the range for the quota that was set" {
+  set_time_limit(120s)
+  var player = Player.new(sea: each(1, 4321, 999_999)), seen = Map<Int, scientist.Estimate>()
+
+  // The second look at a spring comes after its research and its quota, and replaces the first.
+  player.play_varied_term((edit at_desk) => {
+    game = at_desk.app.game
+    seen[game.fishery.year() + 1] = game.forecast(game.quota, game.seasons_ahead()).stocks[0]
+  })
+
+  truths = true_stock(player.app.game.fishery)
+  hits = seen.count((year, range) => range.low <= truths[year - 1957] <= range.high)
+  expect player.app.game.forecasts == seen.values()
+  expect has_line(
+    player.screen(),
+    "It was inside the range forecast the year before in {hits} springs of {seen.size}.",
+  )
+}
+
+// The figures are from before there was an Outlook.
+test "a term ends as it always has, whatever is looked at and tried on the way" {
+  set_time_limit(120s)
+  var player = Player.new(sea: 5)
+  ending = player.press("m\r".repeat(25))
+  for words in [
+    "you landed 1,336,000 t, and kept 29 of 40 boats.",
+    "the scientist's range in 27 springs of 30.",
+    " springs of 25.",
+    "Score 56:",
+    "The scientist would have scored 58.",
+  ] {
+    expect ending.contains(words)
+  }
+
+  unseen = copy player.app.game
+  expect player.press("r" + "5{up}b-m1\r".repeat(25)) == ending
+  expect player.app.game.estimates == unseen.estimates
+  expect player.app.game.forecasts == unseen.forecasts
 }

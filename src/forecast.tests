@@ -209,3 +209,20 @@ test "a held quota's ranges and chances are honest, in good times and in a decli
 
   expect doubtful_dangers >= 400 and doubtful_deaths >= 40
 }
+
+// The desk rounds the savings, and a forecast starts from the exact sum.
+test "the town's boats and savings can be worked out from the logbook" (
+  sea: Sea,
+  quotas: [Quota; 8],
+) {
+  var fishery = Fishery.new(sea), town = Town.new()
+  for quota in quotas {
+    if not fishery.is_over() { fishery.advance(quota) }
+  }
+
+  for year in fishery.logbook.past {
+    town = town.after_season(year.season.landed, year.spring.price)
+  }
+
+  expect town == fishery.town()
+}

@@ -6,17 +6,23 @@ import ./amounts { millions, tonnes }
 import ./biology { adult_age, bumper_chance, max_age, traits }
 import ./calendar
 import ./fishery { yearly_grant }
+import ./forecast { max_seasons }
 import ./ink
 import ./logbook { false_echo_tonnes, sample_size }
+import ./scientist { guess_count }
 import ./score
+import ./sea
 import ./town
 import ./weather { Weather }
+import ./world
 
 pub fn show() {
   ui.panel("Handbook", height: :fill, padding: (1, 0), () => ui.scroll("handbook", () => {
     ui.column(gap: 1, padding: (1, 0), () => {
       section("At the desk", the_desk)
       section("The evidence", the_evidence)
+      section("The Outlook", the_outlook)
+      section("What the Outlook assumes", the_assumptions)
       section("The herring", the_herring)
       section("The town", the_town)
       section("Score", the_score)
@@ -38,12 +44,16 @@ fn the_desk() {
       + "price cover the upkeep of today's fleet. s buys a sonar survey, and a has the ages of "
       + "{sample_size} landed fish read. Enter fishes the year. Tab and the digits turn the pages."
   )
+  ui.text(
+    "Below the quota is this season's money. If the likely landings fall short, that line says "
+      + "so, and goes by them."
+  )
 }
 
 fn the_evidence() {
   ui.text(
     "Catch rates (t/day, for one boat) mislead. Herring keep to tight schools and gear improves, so "
-      + "nets stay full until the stock is nearly gone. The scientist doesn't count on them."
+      + "nets stay full until the stock is nearly gone. The estimate doesn't count on them."
   )
   ui.text(
     "The trawl survey is free, and rough. Sonar is far better. Both are of the adults, plus about "
@@ -63,6 +73,50 @@ fn the_evidence() {
       + "outside the 90% range about one year in ten. The advice is a fifth of the estimate, or less "
       + "if the range's low end would be left under the danger line of {tonnes(danger_tonnes)}. It "
       + "takes no account of the town."
+  )
+}
+
+fn the_outlook() {
+  ui.text(
+    "During your term, page 5 forecasts a closure, break-even, the advice, the skippers' wish and "
+      + "your quota. Each is held for {max_seasons} seasons, or for those left. The arrows, m and b "
+      + "work there as at the desk. Looking is free, and research revises the outlook at once."
+  )
+  ui.text(
+    "A row gives this season's landings, and the adults and boats in the last spring. Danger is the "
+      + "chance that the stock is under the danger line in any coming spring up to then. The last "
+      + "figure is the chance that the town has died. The chart follows your quota. Beside it are "
+      + "next spring's stock, and how many are now alive in each class that's too young to spawn."
+  )
+  ui.text(
+    "The scientist imagines {guess_count.with_commas()} futures, and every row meets the same ones. "
+      + "Likely means the median, and a 90% range leaves out the lowest and highest 5%. A chance is "
+      + "0% or 100% only if it happens in none of the futures or in all. The ending says how often "
+      + "the truth was inside the range forecast a year before, for the quota that you set."
+  )
+}
+
+fn the_assumptions() {
+  ui.text(
+    "Each future starts from a stock that fits the evidence, and from today's boats and savings, and "
+      + "follows this handbook's rules. Where the town dies, fishing stops and it counts as no boats."
+  )
+  odds = Weather.all.map(weather => {
+    rolls = sea.weather_odds.count(other => other == weather)
+    "{percent(F64(rolls) / F64(sea.weather_odds.size))} {weather.name}"
+  })
+
+  ui.text(
+    "This season's weather and price are known. Each later year's are drawn afresh. Its weather is "
+      + "{odds.join(", ")}, and any price from {sea.lowest_price} to {sea.highest_price} kr/t is as "
+      + "likely as another."
+  )
+  ui.text(
+    "The fleet lands at most its boats × the fishing days × the catch rate. In a full sea that rate "
+      + "was {world.best_tonnes_a_day} t/day in {calendar.first_logged}, and better gear adds "
+      + "{percent(world.gear_gain - 1.0)} a year. It's multiplied by adults ÷ (adults + "
+      + "{tonnes(world.half_rate_tonnes.to_int() else never)}), and strays by about "
+      + "{percent(world.catch_rate_spread)}."
   )
 }
 
@@ -102,7 +156,8 @@ fn the_town() {
   ui.text(
     "Each boat costs {town.boat_upkeep.with_commas()} kr a year. The cannery takes "
       + "{tonnes(town.cannery_tonnes)} at the year's price, and the rest goes for meal at half. "
-      + "The harbor saves up to {millions(town.max_savings)} kr. Once that's gone, a boat leaves for "
+      + "The harbor had {millions(town.first_savings)} kr in {calendar.first_logged}, and saves up to "
+      + "{millions(town.max_savings)} kr. Once that's gone, a boat leaves for "
       + "each {town.boat_value.with_commas()} kr of loss, or part of that, and none ever comes back. "
       + "With fewer than {town.smallest_fleet} boats the town dies, and your term ends."
   )

@@ -43,3 +43,21 @@ test "the handbook has each figure in its place" {
     expect text.contains(words)
   }
 }
+
+test "the handbook explains the Outlook, and gives all that it assumes" {
+  text = handbook()
+  for words in [
+    "b sets break-even",
+    "held for 5 seasons, or for those left",
+    "imagines 2,000 futures",
+    "Likely means the median",
+    "Where the town dies, fishing stops and it counts as no boats.",
+    "weather is 25% calm, 50% windy, 25% stormy",
+    "any price from 170 to 230 kr/t",
+    "was 36 t/day in 1957, and better gear adds 3% a year",
+    "adults ÷ (adults + 20,000 t), and strays by about 2%.",
+    "had 5.0M kr in 1957",
+  ] {
+    expect text.contains(words)
+  }
+}

@@ -8,7 +8,7 @@ import ./biology { Tonnes }
 import ./guess { Guess }
 import ./logbook { Logbook, Spring, Year }
 
-const guess_count = 2000
+pub const guess_count = 2000
 
 // A range that rests on fewer guesses than this is too narrow.
 const min_survivors = 100.0

@@ -12,8 +12,14 @@ pub type Sea = Int where 1 <= it <= max_sea
 
 pub fn any_sea() -> Sea uses Random { 1 + Random.below(max_sea) }
 
+pub const lowest_price = 170
+pub const highest_price = 230
+
 // Crowns for a tonne of herring.
-pub type Price = Int where 170 <= it <= 230
+pub type Price = Int where lowest_price <= it <= highest_price
+
+// Each year's weather is one of these, picked at random.
+pub const weather_odds: [Weather; 4] = [:calm, :stormy, :windy, :windy]
 
 pub data Luck {
   weather: Weather,
@@ -37,8 +43,8 @@ pub fn luck_of(sea: Sea, year: Int) -> Luck uses nothing {
 // The odds are in the handbook, so the scientist may draw imagined years by them too.
 pub fn draw_luck(edit rng: Rng, year: Int) -> Luck {
   Luck {
-    weather: weather_for(rng.below(4)),
-    price: rng.between(170, 230),
+    weather: weather_odds[rng.below(weather_odds.size)],
+    price: rng.between(lowest_price, highest_price),
     trawl_survey: rng.normal(),
     sonar_survey: rng.normal(),
     catch_rate: rng.normal(),
@@ -46,10 +52,4 @@ pub fn draw_luck(edit rng: Rng, year: Int) -> Luck {
     spawning: biology.draw_spawning(edit rng, year),
     severity: biology.draw_severity(edit rng),
   }
-}
-
-table weather_for(roll: Int) -> Weather {
-  0    => :calm
-  1    => :stormy
-  else => :windy
 }

@@ -19,7 +19,7 @@ pub const cannery_tonnes = 60_000
 // closed ones.
 pub const max_savings = 10_000_000
 
-const first_savings = 5_000_000
+pub const first_savings = 5_000_000
 
 pub type Boats = Int where 0 <= it <= full_fleet
 pub type Savings = Int where 0 <= it <= max_savings

@@ -12,15 +12,15 @@ pub type Quota = Int where 0 <= it <= max_quota
 
 // What a boat lands in a day when herring are everywhere, with the gear of the logbook's first
 // year.
-const best_tonnes_a_day = 36.0
+pub const best_tonnes_a_day = 36.0
 
 // Herring keep to tight schools, so a boat's catch only halves once the stock is as small as this.
-const half_rate_tonnes = 20_000.0
+pub const half_rate_tonnes = 20_000.0
 
 // Each year's nets and echo sounders are this much better than the last's.
-const gear_gain = 1.03
+pub const gear_gain = 1.03
 
-const catch_rate_spread = 0.02
+pub const catch_rate_spread = 0.02
 
 pub data World { stock: Stock, town: Town }
 

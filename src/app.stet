@@ -1,7 +1,7 @@
 // The state of the interface, and what the player can do to it.
 import ./attempt { Adviser, Attempt }
 import ./fishery { Refusal, Research }
-import ./game { Game }
+import ./game { Game, differ_only_in_quota }
 import ./sea { Sea }
 
 pub table Page | title: Str {
@@ -44,6 +44,8 @@ pub fn App.pages(self) -> List<Page> {
 }
 
 pub fn App.turn_to(edit self, page: Page) {
+  claim identical(@game, old @game)
+
   @notice.clear()
   @page = page
 }
@@ -56,18 +58,24 @@ pub fn App.leaf(edit self, steps: i8) {
 }
 
 pub fn App.adjust_quota(edit self, tonnes: i32) {
+  claim differ_only_in_quota(old @game, @game)
+
   @notice.clear()
   @game.adjust_quota(tonnes)
 }
 
 pub fn App.match_advice(edit self) {
   claim @game.quota == (old @game).scientists_quota()
+  claim differ_only_in_quota(old @game, @game)
 
   @notice.clear()
   @game.quota = @game.scientists_quota()
 }
 
 pub fn App.break_even(edit self) {
+  claim @game.quota == (old @game).break_even_quota()
+  claim differ_only_in_quota(old @game, @game)
+
   @notice.clear()
   @game.quota = @game.break_even_quota()
 }

@@ -82,6 +82,20 @@ pub proof fn advice_gives_nothing_away(one: Game, other: Game) {
   claim one.skippers_quota() == other.skippers_quota()
 }
 
+// Nor does the outlook know of the hidden fish, or of the luck to come. The town is on the desk.
+pub proof fn outlook_gives_nothing_away(one: Game, other: Game, quota: Quota, seasons: Seasons) {
+  require one.fishery.logbook == other.fishery.logbook
+  require one.fishery.town() == other.fishery.town()
+
+  claim one.forecast(quota, seasons) == other.forecast(quota, seasons)
+  claim one.young_classes() == other.young_classes()
+  claim one.break_even_quota() == other.break_even_quota()
+}
+
+pub spec fn differ_only_in_quota(before: Game, after: Game) -> Bool {
+  identical(after, Game { ..before, quota: after.quota })
+}
+
 // The quota stops at either end of its range.
 pub fn Game.adjust_quota(edit self, tonnes: i32) { @quota = (@quota + tonnes).clamp(0, max_quota) }
 

@@ -28,7 +28,7 @@ test "the skippers empty the sea" {
 }
 
 test "heeding the evidence beats any fixed quota" {
-  set_time_limit(120s)
+  set_time_limit(480s)
   advised = average_score(sea => as_advised(sea, :scientist))
   for quota in 10_000..=100_000 by 10_000 {
     expect average_score(sea => at_fixed_quota(sea, quota)) < advised

@@ -1,5 +1,5 @@
-// Plays the built program, PROGRAM, on a terminal of its own: a whole term, its ending and a
-// replay.
+// Plays the built program, PROGRAM, on a terminal of its own: the Outlook, a whole term, its ending
+// and a replay.
 import exec
 import net
 import settings
@@ -17,6 +17,23 @@ fn wait_for(terminal: net.Conn, edit screen: tui.Pane, texts: [Str]) -> Text {
   }
 }
 
+// Lowers the quota on the Outlook, from 85,000 t, and returns how soon the page can follow. A busy
+// machine only adds to the time, so this takes the quickest of ten.
+fn time_outlook(terminal: net.Conn, edit screen: tui.Pane) -> Duration {
+  terminal.add("5".bytes)
+  _ = wait_for(terminal, edit screen, ["Your quota  85,000"])
+  var quickest = 1h
+  for thousands in reverse 75..85 {
+    start = Clock.monotonic()
+    terminal.add("-".bytes)
+    _ = wait_for(terminal, edit screen, ["Your quota  {thousands},000"])
+    quickest = min(quickest, Clock.monotonic() - start)
+  }
+
+  terminal.add("1".bytes)
+  quickest
+}
+
 fn main() {
   program = settings.program("PROGRAM") else panic("PROGRAM isn't set")
   options = exec.Start {
@@ -32,6 +49,8 @@ fn main() {
   var screen = tui.Pane.new(80, 24, 0)
   _ = wait_for(terminal, edit screen, ["take office"])
   terminal.add("\r".bytes)
+  delay = time_outlook(terminal, edit screen)
+  if delay > 100ms { panic("the Outlook took {delay} to follow a key") }
 
   // The sea is a random one, so the town may die before the 25 years are up.
   for year in 1..=25 {

@@ -3,6 +3,8 @@ Set yearly catch limits for a herring stock that you can only glimpse, then see 
 
 It's 1961. The skippers have never seen so many herring, and the survey boat says otherwise. You have 25 years to keep both the stock and the harbor town alive. At the end, the true stock is laid over each year's estimate, and you can replay the same sea to see whether another policy would have done better.
 
+Before you set a quota, the Outlook page shows where it leads: the scientist's forecast for five seasons of it, beside a closure, break-even, the advice and the skippers' wish.
+
 ## Playing
 It needs a UTF-8 terminal of at least 80 by 24.
 
@@ -19,15 +21,21 @@ It needs a UTF-8 terminal of at least 80 by 24.
 | s | Buy a sonar survey, which is far better than the free trawl |
 | a | Have the ages of last season's fish read |
 | Enter | Fish the year |
-| Tab, or a digit | Turn to the logbook, the ages or the handbook. Esc goes back |
+| Tab, or a digit | Turn to the logbook, the ages, the handbook or the Outlook. Esc goes back |
 | ? | Open the handbook, which has the rules, the figures and the scoring |
 | r, n | On the ending's Truth and Compare pages, replay this sea or start a new one |
 | q | Quit |
+
+The quota keys, m and b work on the desk and on the Outlook. s, a and Enter work on the desk alone.
 
 ## What's proved
 - **The fish add up.** In every year class, those that hatched equal those caught, plus those that died, plus those still swimming. From one year to the next, a class only loses fish, and its natural deaths are just what the handbook's rate and that winter kill of those that weren't caught.
 - **The fleet never lands more than your quota,** and the logbook's landings are the weight of the fish that were taken, rounded up to a tonne. That it lands all that it can is only tested.
 - **The scientist's estimates and advice come from the logbook alone,** and are never behind it. Two games with the same logbook get the same estimates and advice, whatever their seas. The advice is the largest quota, in whole thousands up to 150,000, that's at most a fifth of the estimate and leaves the low end of the range out of danger, or else a closure. That you can read the whole logbook is only tested.
+- **The outlook comes from the evidence alone.** Two games with the same logbook, boats and savings get the same forecasts, young classes and break-even, whatever their seas. That the boats and savings follow from the logbook is only tested.
+- **Turning a page leaves the game as it was,** and the actions that set the quota change nothing else in it. Fishing a year records the one-season forecast for the quota that's fished, from just before the season, and research alters no recorded forecast. That this is the forecast that the Outlook shows for next spring is only tested.
+- **Break-even is the least quota, in whole thousands, whose sales cover a fleet's upkeep.** That it's given today's fleet and price is only tested.
+- **A count of futures is written as 0% or 100% just when it's none or all of them,** and is otherwise off by less than a point. The counting is only tested.
 - **A sea's luck doesn't depend on your choices.** Each year's weather and price come from the sea's number and the year. The trawl, the sonar and the catch rate are worked out from that spring's true stock and that year's luck, and the age sample from the season's catch and its luck. The next year's fish and town follow from this year's, your quota and that luck, and buying research changes neither. A replay starts the same sea afresh. The formulas that turn luck into a reading or a number of young are only tested, as is counting the catch by age.
 - **Boats never come back,** and one leaves only when savings and sales can't cover the fleet's upkeep. Landing more in a season never costs a boat in that season. What the sales come to is only tested.
 - **You get the research that you pay for,** at its price, and each kind once a year at most. Besides a repeat, it's refused only if the term is over, the budget can't cover it or there's no sample to read. A refusal changes nothing. That there's a sample whenever fish were landed is only tested.
@@ -39,9 +47,11 @@ The compiler also enforces the limits in package.stet, which say which modules m
 
 ## What's only tested
 - **That the uncertainty is honest.** Over 50 seas, the 90% range has to hold the truth in 85% to 95% of springs, and miss on both sides. That's tried with each mix of research, at a light quota and a ruinous one, and with quotas that follow the advice, swing or close seasons. The springs after a closure have to pass by themselves too, and over 400 seas, those with an estimate under 10,000 t have to be from 87% to 93%. However surprising a spring's research is, the top of the range stays over a tenth above the bottom. Given the same luck, the scientist's biology matches the sea's, apart from rounding.
+- **That the outlook is honest.** Five seasons of each of seven quotas, from a closure to 150,000 t, are forecast on 400 seas and then really fished, once after good times and once after a decline. Each coming spring's range, and each young class's, has to hold the truth 85% to 95% of the time, and miss on both sides. The chances of danger and of the town's death have to come true as often as they say, within sampling error. Given the same fish and luck, an imagined future matches the real world, apart from rounding. Every quota meets the same imagined luck.
 - **That you can see all the evidence.** The logbook is copied back from its pages at 80 by 24, and has to equal the scientist's. The handbook's figures are checked too.
-- **That the screens show the right numbers.** The desk's figures, and its chart's line, range, surveys and bars, are read off the screen in each spring of a few terms. So are the bars for ages, and the ending's charts, ledger, score and comparison.
+- **That the screens show the right numbers.** The desk's figures, and its chart's line, range, surveys and bars, are read off the screen in each spring of a few terms. So are the desk's money line, the Outlook's rows, chart and young classes, the bars for ages, and the ending's charts, counts, ledger, score and comparison.
 - **That two policies meet the same luck,** as worked back out of their surveys, catch rates, age samples, spawning and winters. The same keys on the same sea give the same ending, and each adviser's term is one that you could have played.
+- That a term ends the same way whether or not you look at the Outlook, and that the built program's Outlook can follow a key within a tenth of a second.
 - That an estimate is never revised with hindsight.
 - The biology, the prices and the score, and that heeding the scientist beats fixed quotas on average.
 
@@ -52,5 +62,6 @@ The compiler also enforces the limits in package.stet, which say which modules m
 | sea, stock, town, world | The luck, and what really happens |
 | fishery, sampling, logbook | One term, which hides the world and writes down glimpses of it |
 | guess, scientist, advice, game | The estimates, by a particle filter, and the advice |
+| forecast | Where a quota leads, by playing the scientist's guesses forward |
 | score, attempt | The ending's marks, and the advisers' own terms |
 | app, view, the pages, chart, reports | The screen and its keys |

@@ -18,7 +18,7 @@ pub fn millions(amount: Int) -> Text {
 
 // A number of fish that's only roughly known.
 pub fn fish(count: Size) -> Text {
-  if count < 1_000_000 { return rounded(count).with_commas() }
+  if rounded(count) < 1_000_000 { return rounded(count).with_commas() }
   if count < 10_000_000 { return millions(count) }
   "{((count + 500_000) / 1_000_000).with_commas()}M"
 }
@@ -36,4 +36,8 @@ test "only nothing is written as nothing" (amount: u32) {
   for written in [millions(amount), tonnes(amount), fish(amount)] {
     expect written.bytes.any(byte => byte is '1'..='9') == (amount > 0)
   }
+}
+
+test "a number of fish fits the Outlook's seven columns" (count: u32) {
+  for amount in [count, 999_499, 999_500, 9_999_999] { expect fish(amount).size <= 7 }
 }

@@ -20,7 +20,10 @@ None.
 9. **The outlook comes only from evidence that I can see.** It knows nothing of this sea's hidden
    fish or coming luck.
 10. **Looking is free and changes nothing.** The same quotas and research on the same sea give the
-    same estimates, advice and score, whatever I look at or try first.
+    same estimates, advice, outlook and score, whatever I look at or try first.
+11. **The width with sonar is a fair guide.** Over many springs, in each kind of weather and in a
+    decline too, it's neither too hopeful nor too gloomy about the ranges that surveys leave. Like
+    the estimate, it comes only from evidence that I can see.
 
 ## Other rules
 The handbook in the game gives the biology, the town's money, the Outlook and the score. Besides
@@ -36,6 +39,11 @@ those:
   town's death ends it early, and a dead town's boats earn no marks.
 - Research revises this year's estimate at once. Earlier estimates are never revised, so the ending
   shows each as it stood when that year's quota was set.
+- Until this spring's sonar survey is bought, the desk gives the width of the 90% range and about
+  how wide a survey would leave it, whatever the budget. An age reading revises both at once, and
+  the quota changes neither.
+- Today's width is the range's top less its bottom, as they're written, and isn't rounded again.
+  The width with sonar is rounded as other tonnes are, but downward where it would pass today's.
 - The Outlook is the fifth page, during a term only. Its rows are a closure, break-even, the advice,
   the skippers' wish and my quota. Each is held for five seasons, or for those left in the term.
 - Break-even is the least quota, in whole thousands, whose sales at this year's price cover the

@@ -8,6 +8,7 @@ import ./guess { Guess }
 import ./logbook { Season }
 import ./scientist { Assessment, Estimate }
 import ./sea { Sea }
+import ./sonar
 import ./world { Quota, max_quota }
 
 pub type Game {
@@ -71,6 +72,12 @@ pub fn Game.forecast(self, quota: Quota, seasons: Seasons) -> Forecast {
 
 pub fn Game.young_classes(self) -> List<YoungClass> {
   forecast.young_classes(@guesses, @fishery.year())
+}
+
+// About how wide a sonar survey would leave this spring's range, or none once it has been bought.
+pub fn Game.width_with_sonar(self) -> Size? {
+  if @fishery.has_done(:sonar_survey) { return none }
+  sonar.expected_width(@guesses, @fishery.logbook.spring.weather)
 }
 
 // The same evidence brings the same advice, whichever sea it's from and whatever is really in it.

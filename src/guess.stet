@@ -117,7 +117,7 @@ pub fn Guess.fit_to_landings(self, landed: Int) -> F64 {
   fit_to_reading(F64(landed) + 1.0, tonnes(@last_catch) + 1.0, landings_error)
 }
 
-fn fit_to_reading(reading: F64, expected: F64, error: F64) -> F64 {
+pub fn fit_to_reading(reading: F64, expected: F64, error: F64) -> F64 {
   -0.5 * ((reading / expected).ln() / error).powi(2)
 }
 

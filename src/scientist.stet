@@ -17,7 +17,7 @@ const min_survivors = 100.0
 const max_tries = 20
 
 // This is no sea's number, so the made-up luck has nothing to do with the real luck.
-const imagination_seed = 0
+pub const imagination_seed = 0
 
 // The true adult stock should be from `low` to `high` 9 times in 10.
 pub data Estimate { low: Tonnes, best: Tonnes, high: Tonnes }
@@ -93,17 +93,23 @@ fn would_enough_survive(fits: [F64]) -> Bool {
   total * total / squares >= min_survivors
 }
 
-// Returns a full set of guesses, with each of these copied in proportion to its likelihood.
-fn survivors(tried: [Guess], fits: [F64]) -> List<Guess> {
-  var total = 0.0, running_totals = List<F64>()
+// For each guess, its weight and that of all those before it.
+pub fn running_weights(fits: [F64]) -> List<F64> {
+  var total = 0.0, totals = List<F64>()
   for weight in weights_of(fits) {
     total += weight
-    running_totals.push(total)
+    totals.push(total)
   }
 
+  totals
+}
+
+// Returns a full set of guesses, with each of these copied in proportion to its likelihood.
+fn survivors(tried: [Guess], fits: [F64]) -> List<Guess> {
+  totals = running_weights(fits)
   List.filled_by(guess_count, at => {
-    mark = total * (F64(at) + 0.5) / F64(guess_count)
-    tried[running_totals.partition_point(sum => sum < mark)]
+    mark = totals[totals.size - 1] * (F64(at) + 0.5) / F64(guess_count)
+    tried[totals.partition_point(sum => sum < mark)]
   })
 }
 

@@ -1,0 +1,86 @@
+import ./advice { danger_tonnes }
+import ./fishery { Fishery }
+import ./sea { Sea }
+import ./world { Quota }
+
+test "a stock that doesn't fit the reading is left out of the range" {
+  stocks = List.filled_by(202, at => 10 * at)
+  expect width_of(stocks, stocks.map(_ => 0.0)) == 1910 - 100
+  expect width_of(stocks, stocks.map(stock => if stock <= 1000 { 0.0 } else { -99.0 })) == 950 - 50
+}
+
+test "a scientist who's sure has no range for sonar to leave" {
+  var rng = random.new(1)
+  guess = Guess.new(edit rng)
+  expect expected_width(List.filled(2000, guess), each(Weather.all)) == 0
+}
+
+test "the rougher the weather, the wider sonar leaves the range" (sea: Sea) {
+  guesses = scientist.assess(Fishery.new(sea).logbook).guesses
+  widths = [Weather.calm, Weather.windy, Weather.stormy].map(w => expected_width(guesses, w))
+  expect 0 < widths[0] < widths[1] < widths[2]
+}
+
+// One spring's estimate, the width that was expected of a survey, and the width that it really
+// left.
+data Trial { best: Int, expected: Int, left: Int }
+
+fn Trial.of(take fishery: Fishery) -> Trial {
+  before = scientist.assess(fishery.logbook)
+  fishery.buy(:sonar_survey)
+  after = scientist.estimates(fishery.logbook).last() else panic("there's a spring")
+  Trial {
+    best: before.estimates[before.estimates.size - 1].best,
+    expected: expected_width(before.guesses, fishery.logbook.spring.weather),
+    left: after.high - after.low,
+  }
+}
+
+// Tries a survey in each spring that has this weather and can pay for one. The terms themselves
+// have no research, or sonar every third year, or ages every second, or both.
+fn trials_in(weather: Weather, last_sea: Sea, quota: Quota) -> List<Trial> {
+  var trials = List<Trial>()
+  for sea in 1..=last_sea {
+    var fishery = Fishery.new(sea)
+    while not fishery.is_over() {
+      if sea % 4 >= 2 and fishery.year() % 2 == 0 and fishery.refusal(:age_reading) is none {
+        fishery.buy(:age_reading)
+      }
+
+      if fishery.refusal(:sonar_survey) is none {
+        if fishery.logbook.spring.weather == weather { trials.push(Trial.of(fishery)) }
+        if sea % 2 == 1 and fishery.year() % 3 == 0 { fishery.buy(:sonar_survey) }
+      }
+
+      fishery.advance(quota)
+    }
+  }
+
+  trials
+}
+
+// Surveys leave what was expected on average, and are wider about as often as narrower. Most come
+// near it too, which one figure for all springs wouldn't manage.
+fn expect_fair(trials: [Trial]) {
+  expect trials.size >= 100
+  mean_percent = trials.sum(trial => 100 * trial.left / trial.expected) / trials.size
+  wider = trials.count(trial => trial.left > trial.expected)
+  near = trials.count(trial => 2 * trial.expected <= 3 * trial.left <= 4 * trial.expected)
+  expect 93 <= mean_percent <= 107
+  expect 35 * trials.size <= 100 * wider <= 65 * trials.size
+  expect 100 * near >= 70 * trials.size
+}
+
+test "the width with sonar is a fair guide in each kind of weather, in good times" {
+  set_time_limit(300s)
+  expect_fair(trials_in(each(Weather.all), 40, 35_000))
+}
+
+// Under 10,000 t, the sprat in a reading start to hide the herring.
+test "the width with sonar is a fair guide in each kind of weather, all through a decline" {
+  set_time_limit(600s)
+  trials = trials_in(each(Weather.all), 240, 100_000)
+  expect_fair(trials.filter(trial => trial.best >= danger_tonnes))
+  expect_fair(trials.filter(trial => 10_000 <= trial.best < danger_tonnes))
+  expect_fair(trials.filter(trial => trial.best < 10_000))
+}

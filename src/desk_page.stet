@@ -26,10 +26,12 @@ pub fn show(edit app: App) {
       legend()
     })
 
-    ui.column(width: :fixed(30), () => {
-      scientist_panel(app.game)
-      research_panel(app.game.fishery)
-      harbor_panel(app.game.fishery)
+    ui.panel("Scientist", width: :fixed(30), padding: (1, 0), () => {
+      scientist_facts(app.game)
+      divider("Research")
+      research_facts(app.game.fishery)
+      divider("Harbor")
+      harbor_facts(app.game.fishery)
     })
   })
 
@@ -110,11 +112,16 @@ fn fact(name: Str, value: Str, style: Style = ink.plain) {
   })
 }
 
-fn scientist_panel(game: Game) {
-  ui.panel("Scientist", padding: (1, 0), () => {
-    stock_facts(game.estimate())
-    fact("Advised quota", tonnes(game.scientists_quota()), ink.strong)
+// This takes one row, where a panel of its own would take two.
+fn divider(title: Str) {
+  ui.canvas(height: :fixed(1), (edit frame) => {
+    frame.put(0, 0, "{title} {"─".repeat(frame.columns)}", ink.plain)
   })
+}
+
+fn scientist_facts(game: Game) {
+  stock_facts(game.estimate())
+  fact("Advised quota", tonnes(game.scientists_quota()), ink.strong)
 }
 
 pub fn stock_facts(estimate: Estimate) {
@@ -123,12 +130,10 @@ pub fn stock_facts(estimate: Estimate) {
   fact("90%", amounts.range(estimate.low, estimate.high), doubt)
 }
 
-fn research_panel(fishery: Fishery) {
-  ui.panel("Research", padding: (1, 0), () => {
-    fact("Budget", "{fishery.budget.with_commas()} kr")
-    offer(fishery, "Sonar survey", :sonar_survey)
-    offer(fishery, "Age reading", :age_reading)
-  })
+fn research_facts(fishery: Fishery) {
+  fact("Budget", "{fishery.budget.with_commas()} kr")
+  offer(fishery, "Sonar survey", :sonar_survey)
+  offer(fishery, "Age reading", :age_reading)
 }
 
 fn offer(fishery: Fishery, name: Str, research: Research) {
@@ -141,18 +146,16 @@ fn offer(fishery: Fishery, name: Str, research: Research) {
   }
 }
 
-fn harbor_panel(fishery: Fishery) {
+fn harbor_facts(fishery: Fishery) {
   town = fishery.town()
-  ui.panel("Harbor", height: :fill, padding: (1, 0), () => {
-    fact(
-      "Boats",
-      "{town.boats} of {full_fleet}",
-      if town.boats < full_fleet { ink.warning } else { ink.plain },
-    )
-    fact("Savings", "{millions(town.savings)} kr")
-    fact("Price", "{fishery.logbook.spring.price} kr/t")
-    ui.canvas((edit frame) => draw_quay(edit frame, town.boats))
-  })
+  fact(
+    "Boats",
+    "{town.boats} of {full_fleet}",
+    if town.boats < full_fleet { ink.warning } else { ink.plain },
+  )
+  fact("Savings", "{millions(town.savings)} kr")
+  fact("Price", "{fishery.logbook.spring.price} kr/t")
+  ui.canvas((edit frame) => draw_quay(edit frame, town.boats))
 }
 
 // A boat or an empty berth for each of the first fleet, if the terminal is tall enough.

@@ -87,6 +87,18 @@ test "the chart marks each sonar survey" {
   expect screen_after("").count("◆") == 1 and screen_after("s\rs").count("◆") == 3
 }
 
+test "the figures beside the chart come under three headings" {
+  lines = screen_after("").lines()
+  for (heading, first) in [
+    ("Scientist", "Adult stock"),
+    ("Research", "Budget"),
+    ("Harbor", "Boats"),
+  ] {
+    at = lines.find_where(line => line.contains(" {heading} ──")) else panic("it's missing")
+    expect lines[at + 1].contains("│ {first} ")
+  }
+}
+
 test "a tall terminal shows the quay emptying" {
   var player = Player.new((80, 30))
   expect player.screen().count("◢") == 40
@@ -318,11 +330,11 @@ fn Player.play_varied_term(edit self, look: fn(edit Player)) {
   }
 }
 
-// The lines in the panels to the right of the desk's chart, with single spaces.
+// The lines in the panels to the right of a chart, with single spaces and without the dividers.
 fn side_panel_lines(screen: Str) -> List<Text> {
   screen.lines().filter_map(line => {
     parts = line.split_text("│").list()
-    if parts.size < 3 or not line.ends_with("│") { return none }
+    if parts.size < 3 or not line.ends_with("│") or line.ends_with("─ │") { return none }
     words = parts[parts.size - 2].words().list()
     if words.is_empty() { none } else { words.join(" ") }
   })

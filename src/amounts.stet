@@ -2,9 +2,21 @@
 
 // To the nearest thousand, or the nearest hundred if it's under 10,000. Under 100, it's exact.
 pub fn rounded(amount: Size) -> Int {
-  step = if amount < 100 { 1 } else if amount < 10_000 { 100 } else { 1000 }
+  step = step_for(amount)
   (amount + step / 2) / step * step
 }
+
+fn step_for(amount: Size) -> Int {
+  if amount < 100 { 1 } else if amount < 10_000 { 100 } else { 1000 }
+}
+
+// Rounds in the same way, unless that would pass `most`. Then it's `most`, rounded down.
+pub fn rounded_within(amount: Size, most: Size) -> Int {
+  min(rounded(amount), most - most % step_for(most))
+}
+
+// A range's top less its bottom, as they're written. That may have more figures than either.
+pub fn width(low: Size, high: Size) -> Int { rounded(high) - rounded(low) }
 
 pub fn tonnes(amount: Size) -> Text { "{rounded(amount).with_commas()} t" }
 
@@ -27,6 +39,12 @@ expect tonnes(0) == "0 t"
 expect tonnes(1250) == "1,300 t"
 expect tonnes(447_499) == "447,000 t"
 expect range(9000, 20_400) == "9,000–20,000 t"
+expect width(311_795, 666_441) == 354_000
+expect width(9440, 20_400) == 10_600
+expect rounded_within(139_885, 354_000) == 140_000
+expect rounded_within(360, 300) == 300
+expect rounded_within(10_550, 10_600) == 10_000
+expect rounded_within(0, 0) == 0
 expect millions(4_260_000) == "4.3M"
 
 expect [7, 58_913, 2_140_000, 2_247_900_000].map(count => fish(count))

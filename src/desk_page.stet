@@ -30,6 +30,7 @@ pub fn show(edit app: App) {
       scientist_facts(app.game)
       divider("Research")
       research_facts(app.game.fishery)
+      sonar_worth(app.game)
       divider("Harbor")
       harbor_facts(app.game.fishery)
     })
@@ -144,6 +145,16 @@ fn offer(fishery: Fishery, name: Str, research: Research) {
     some(:nothing_was_landed) => fact(name, "no fish", ink.faint)
     some(:too_costly | :term_is_over) => fact(name, price, ink.faint)
   }
+}
+
+// The two rows stay when the figures go, so that the harbor doesn't jump.
+fn sonar_worth(game: Game) {
+  ui.column(height: :fixed(2), () => {
+    if game.range_widths() is some(widths) {
+      fact("Range", "{widths.now.with_commas()} t wide")
+      fact("With sonar", "~{widths.with_sonar.with_commas()} t", ink.sonar)
+    }
+  })
 }
 
 fn harbor_facts(fishery: Fishery) {

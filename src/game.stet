@@ -8,7 +8,7 @@ import ./guess { Guess }
 import ./logbook { Season }
 import ./scientist { Assessment, Estimate }
 import ./sea { Sea }
-import ./sonar
+import ./sonar { Widths }
 import ./world { Quota, max_quota }
 
 pub type Game {
@@ -74,10 +74,10 @@ pub fn Game.young_classes(self) -> List<YoungClass> {
   forecast.young_classes(@guesses, @fishery.year())
 }
 
-// About how wide a sonar survey would leave this spring's range, or none once it has been bought.
-pub fn Game.width_with_sonar(self) -> Size? {
+// What this spring's sonar survey is worth, or none once it has been bought.
+pub fn Game.range_widths(self) -> Widths? {
   if @fishery.has_done(:sonar_survey) { return none }
-  sonar.expected_width(@guesses, @fishery.logbook.spring.weather)
+  sonar.widths(@estimate(), @guesses, @fishery.logbook.spring.weather)
 }
 
 // The same evidence brings the same advice, whichever sea it's from and whatever is really in it.

@@ -1,17 +1,26 @@
 // What a sonar survey is worth before it's bought. The scientist imagines what it might read, and
 // works out the range that each reading would leave.
 import random
+import ./amounts
 import ./guess { Guess, fit_to_reading }
 import ./logbook { false_echo_tonnes }
-import ./scientist { imagination_seed, running_weights }
+import ./scientist { Estimate, imagination_seed, running_weights }
 import ./weather { Weather }
 
 // A reading is imagined for every guess, and this many are tried, evenly spaced in their order.
 const reading_count = 25
 
+// The width of the 90% range as it's written, and about what a survey would leave of it.
+pub data Widths { now: Size, with_sonar: Size }
+
+pub fn widths(estimate: Estimate, guesses: [Guess], weather: Weather) -> Widths uses nothing {
+  now = amounts.width(estimate.low, estimate.high)
+  Widths { now, with_sonar: amounts.rounded_within(expected_width(guesses, weather), now) }
+}
+
 // The width of the 90% range after a survey in this weather, on average. A high reading leaves a
 // much wider range than a middling one, so the median would be a few percent too hopeful.
-pub fn expected_width(guesses: [Guess], weather: Weather) -> Size uses nothing {
+fn expected_width(guesses: [Guess], weather: Weather) -> Size uses nothing {
   var rng = random.new(imagination_seed), total = 0
   var stocks = guesses.map(guess => Int(guess.adults()))
   stocks.sort_by_int(stock => stock)

@@ -17,22 +17,26 @@ test "a scientist who's sure has no range for sonar to leave" {
 
 test "the rougher the weather, the wider sonar leaves the range" (sea: Sea) {
   guesses = scientist.assess(Fishery.new(sea).logbook).guesses
-  widths = [Weather.calm, Weather.windy, Weather.stormy].map(w => expected_width(guesses, w))
-  expect 0 < widths[0] < widths[1] < widths[2]
+  by_weather = Weather.all.map(weather => expected_width(guesses, weather))
+  expect 0 < by_weather[0] < by_weather[1] < by_weather[2]
 }
 
 // One spring's estimate, the width that was expected of a survey, and the width that it really
-// left.
-data Trial { best: Int, expected: Int, left: Int }
+// left. The last two are those widths as the desk writes them.
+data Trial { best: Int, expected: Int, left: Int, written_expected: Int, written_left: Int }
 
 fn Trial.of(take fishery: Fishery) -> Trial {
   before = scientist.assess(fishery.logbook)
+  estimate = before.estimates[before.estimates.size - 1]
+  weather = fishery.logbook.spring.weather
   fishery.buy(:sonar_survey)
   after = scientist.estimates(fishery.logbook).last() else panic("there's a spring")
   Trial {
-    best: before.estimates[before.estimates.size - 1].best,
-    expected: expected_width(before.guesses, fishery.logbook.spring.weather),
+    best: estimate.best,
+    expected: expected_width(before.guesses, weather),
     left: after.high - after.low,
+    written_expected: widths(estimate, before.guesses, weather).with_sonar,
+    written_left: amounts.width(after.low, after.high),
   }
 }
 
@@ -69,6 +73,8 @@ fn expect_fair(trials: [Trial]) {
   expect 93 <= mean_percent <= 107
   expect 35 * trials.size <= 100 * wider <= 65 * trials.size
   expect 100 * near >= 70 * trials.size
+  written_left = trials.sum(trial => trial.written_left)
+  expect 93 <= 100 * written_left / trials.sum(trial => trial.written_expected) <= 107
 }
 
 test "the width with sonar is a fair guide in each kind of weather, in good times" {

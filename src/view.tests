@@ -8,6 +8,7 @@ import ./logbook { Ages, Logbook, Season, Spring, Year }
 import ./reports
 import ./scientist
 import ./sea { Sea }
+import ./sonar
 import ./weather { Weather }
 
 const up = "\x1b[A"
@@ -340,6 +341,14 @@ fn side_panel_lines(screen: Str) -> List<Text> {
   })
 }
 
+// What the desk should say that a survey is worth, from the logbook alone.
+fn sonar_lines(book: Logbook) -> List<Text> {
+  if book.spring.sonar_survey is not none { return [] }
+  known = scientist.assess(book)
+  found = sonar.widths(known.estimates[book.past.size], known.guesses, book.spring.weather)
+  ["Range {found.now.with_commas()} t wide", "With sonar ~{amounts.tonnes(found.with_sonar)}"]
+}
+
 test "in every spring, the desk gives the figures that follow from the logbook" {
   set_time_limit(120s)
   var player = Player.new(sea: each(1, 4321, 999_999))
@@ -358,9 +367,13 @@ test "in every spring, the desk gives the figures that follow from the logbook" 
 
     last = book.last_season() else panic("there's a season")
     ages_offer = if last.landed == 0 { "no fish" } else { "30,000 kr" }
-    expect panels[4..] == [
+    expect panels[4..6] == [
       "Sonar survey {if book.spring.sonar_survey is none { "80,000 kr" } else { "done" }}",
       "Age reading {if book.spring.ages is none { ages_offer } else { "done" }}",
+    ]
+
+    expect panels[6..panels.size - 3] == sonar_lines(book)
+    expect panels[panels.size - 3..] == [
       "Boats {last.boats - last.boats_lost} of 40",
       "Savings {amounts.millions(fishery.town().savings)} kr",
       "Price {book.spring.price} kr/t",
@@ -837,7 +850,7 @@ test "a term ends as it always has, whatever is looked at and tried on the way" 
   for words in [
     "you landed 1,336,000 t, and kept 29 of 40 boats.",
     "the scientist's range in 27 springs of 30.",
-    " springs of 25.",
+    "forecast the year before in 23 springs of 25.",
     "Score 56:",
     "The scientist would have scored 58.",
   ] {
@@ -848,4 +861,102 @@ test "a term ends as it always has, whatever is looked at and tried on the way" 
   expect player.press("r" + "5{up}b-m1\r".repeat(25)) == ending
   expect player.app.game.estimates == unseen.estimates
   expect player.app.game.forecasts == unseen.forecasts
+}
+
+// The range's width and the width with sonar, if the desk shows them.
+fn shown_widths(screen: Str) -> (Int, Int)? {
+  panels = side_panel_lines(screen)
+  now = panels.filter(line => line.starts_with("Range "))
+  after = panels.filter(line => line.starts_with("With sonar "))
+  expect now.size == after.size
+  if now.is_empty() { return none }
+  (
+    figure(now[0].trim_prefix("Range ").trim_suffix(" t wide")),
+    figure(after[0].trim_prefix("With sonar ~").trim_suffix(" t")),
+  )
+}
+
+// The player's own sum: the top of the desk's range less its bottom.
+fn width_by_hand(screen: Str) -> Int {
+  ends = side_panel_lines(screen)[1].words().list()[1].split_text("–").map(end => figure(end))
+  ends[1] - ends[0]
+}
+
+test "the desk says how wide the range is, and how wide sonar would leave it in that weather" {
+  (sea, weather, width, least, most) = each(
+    (7, "calm", 354_000, 120_000, 160_000),
+    (17, "windy", 436_000, 185_000, 245_000),
+    (18, "stormy", 268_000, 130_000, 175_000),
+  )
+  var player = Player.new(sea: sea)
+  screen = player.screen()
+  expect screen.contains("In {weather} weather") and width_by_hand(screen) == width
+  expect shown_widths(screen) is some((now, after)) and now == width and least <= after <= most
+}
+
+test "the widths go with the survey, and are back next spring even if it can't be paid for" {
+  var player = Player.new(sea: 7)
+  opening = player.screen()
+  expect side_panel_lines(opening).has("90% 312,000–666,000 t")
+  looked = player.press("{up}b5\x1b")
+  expect shown_widths(looked) is not none and shown_widths(looked) == shown_widths(opening)
+  expect side_panel_lines(looked).has("Budget 150,000 kr")
+
+  surveyed = player.press("s")
+  expect side_panel_lines(surveyed).has("90% 375,000–511,000 t")
+  expect side_panel_lines(surveyed).has("Budget 70,000 kr") and shown_widths(surveyed) is none
+  expect surveyed.lines()[12].contains("Boats") and opening.lines()[12].contains("Boats")
+
+  expect shown_widths(player.press("a\x1b")) is none
+  next_spring = player.press("\r")
+  expect next_spring.contains("1962 (2 of 25)")
+  before = shown_widths(next_spring) else panic("the widths are back")
+
+  // The ages raise both ends of this range by 9,000 t, so it stays as wide.
+  revised = player.press("a\x1b")
+  expect side_panel_lines(next_spring).has("90% 251,000–392,000 t")
+  expect side_panel_lines(revised).has("90% 260,000–401,000 t")
+  after = shown_widths(revised) else panic("the widths don't depend on the budget")
+  expect after.0 == width_by_hand(revised) and after.1 != before.1
+  expect side_panel_lines(revised).has("Budget 60,000 kr")
+
+  refused = player.press("s")
+  expect refused.contains("The research budget can't cover that. It grows each spring.")
+  expect side_panel_lines(refused) == side_panel_lines(revised)
+}
+
+test "an age reading revises both widths at once" {
+  var player = Player.new(sea: 7)
+  before = shown_widths(player.screen()) else panic("no survey was bought")
+  screen = player.press("a\x1b")
+  expect shown_widths(screen) is some((now, after))
+    and now == width_by_hand(screen)
+    and now != before.0
+    and after != before.1
+}
+
+test "the widths can be checked by hand all through a collapse, and nothing is cut short" {
+  set_time_limit(120s)
+  var player = Player.new(sea: 5)
+  _ = player.press(up.repeat(7))
+  for year in 1961..=1971 {
+    screen = player.screen()
+    (now, after) = shown_widths(screen) else panic("no survey was bought")
+    expect now == width_by_hand(screen) and after <= now and after == amounts.rounded(after)
+    expect not screen.contains("…")
+    if year == 1971 {
+      expect side_panel_lines(screen).has("90% 600–900 t") and now == 300
+    }
+
+    _ = player.press("\r")
+  }
+
+  expect player.app.game.fishery.is_over()
+}
+
+test "the widths of a huge range fit the desk" {
+  var player = Player.new(sea: 680)
+  screen = player.press(down.repeat(5) + left.repeat(5) + "\r".repeat(21))
+  expect shown_widths(screen) is some((now, _)) and now == width_by_hand(screen) and now > 1_000_000
+  expect not screen.contains("…")
 }

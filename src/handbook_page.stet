@@ -48,6 +48,11 @@ fn the_desk() {
     "Below the quota is this season's money. If the likely landings fall short, that line says "
       + "so, and goes by them."
   )
+  ui.text(
+    "Until you buy this spring's sonar survey, Research shows how wide the 90% range is: its top "
+      + "less its bottom. With sonar is how wide a survey in this weather would leave it on average, "
+      + "so yours may leave it wider or narrower."
+  )
 }
 
 fn the_evidence() {

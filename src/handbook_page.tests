@@ -61,3 +61,9 @@ test "the handbook explains the Outlook, and gives all that it assumes" {
     expect text.contains(words)
   }
 }
+
+test "the handbook explains the two widths" {
+  text = handbook()
+  expect text.contains("how wide the 90% range is: its top less its bottom.")
+  expect text.contains("With sonar is how wide a survey in this weather would leave it on average,")
+}

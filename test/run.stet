@@ -1,5 +1,5 @@
-// Plays the built program, PROGRAM, on a terminal of its own: the Outlook, a whole term, its ending
-// and a replay.
+// Plays the built program, PROGRAM, on a terminal of its own: the desk, the Outlook, a whole term,
+// its ending and a replay.
 import exec
 import net
 import settings
@@ -17,20 +17,19 @@ fn wait_for(terminal: net.Conn, edit screen: tui.Pane, texts: [Str]) -> Text {
   }
 }
 
-// Lowers the quota on the Outlook, from 85,000 t, and returns how soon the page can follow. A busy
-// machine only adds to the time, so this takes the quickest of ten.
-fn time_outlook(terminal: net.Conn, edit screen: tui.Pane) -> Duration {
-  terminal.add("5".bytes)
-  _ = wait_for(terminal, edit screen, ["Your quota  85,000"])
+// Lowers the quota from `thousands`, and returns how soon the open page can follow. That page
+// writes `label` before the quota. A busy machine only adds to the time, so this takes the quickest
+// of ten.
+fn time_page(terminal: net.Conn, edit screen: tui.Pane, label: Str, thousands: Int) -> Duration {
+  _ = wait_for(terminal, edit screen, ["{label}  {thousands},000"])
   var quickest = 1h
-  for thousands in reverse 75..85 {
+  for step in 1..=10 {
     start = Clock.monotonic()
     terminal.add("-".bytes)
-    _ = wait_for(terminal, edit screen, ["Your quota  {thousands},000"])
+    _ = wait_for(terminal, edit screen, ["{label}  {thousands - step},000"])
     quickest = min(quickest, Clock.monotonic() - start)
   }
 
-  terminal.add("1".bytes)
   quickest
 }
 
@@ -49,8 +48,13 @@ fn main() {
   var screen = tui.Pane.new(80, 24, 0)
   _ = wait_for(terminal, edit screen, ["take office"])
   terminal.add("\r".bytes)
-  delay = time_outlook(terminal, edit screen)
-  if delay > 100ms { panic("the Outlook took {delay} to follow a key") }
+  _ = wait_for(terminal, edit screen, ["With sonar"])
+  desk_delay = time_page(terminal, edit screen, "Quota", 85)
+  if desk_delay > 100ms { panic("the desk took {desk_delay} to follow a key") }
+  terminal.add("5".bytes)
+  outlook_delay = time_page(terminal, edit screen, "Your quota", 75)
+  if outlook_delay > 100ms { panic("the Outlook took {outlook_delay} to follow a key") }
+  terminal.add("1".bytes)
 
   // The sea is a random one, so the town may die before the 25 years are up.
   for year in 1..=25 {

@@ -12,6 +12,9 @@ fn step_for(amount: Size) -> Int {
 
 // Rounds in the same way, unless that would pass `most`. Then it's `most`, rounded down.
 pub fn rounded_within(amount: Size, most: Size) -> Int {
+  claim 0 <= result <= most and result == rounded(result)
+  claim if rounded(amount) <= most { result == rounded(amount) }
+
   min(rounded(amount), most - most % step_for(most))
 }
 

@@ -1,6 +1,7 @@
 // The manager's desk: a fishery, what the scientist makes of it, and the quota that's being
 // weighed.
 import ./advice
+import ./amounts
 import ./calendar
 import ./fishery { Fishery, Research }
 import ./forecast { Forecast, Seasons, YoungClass, max_seasons }
@@ -76,6 +77,13 @@ pub fn Game.young_classes(self) -> List<YoungClass> {
 
 // What this spring's sonar survey is worth, or none once it has been bought.
 pub fn Game.range_widths(self) -> Widths? {
+  claim (result is none) == (@fishery.logbook.spring.sonar_survey is not none)
+  claim if result is some(widths) {
+    widths.now == amounts.rounded(@estimate().high) - amounts.rounded(@estimate().low)
+      and widths.with_sonar <= widths.now
+      and widths.with_sonar == amounts.rounded(widths.with_sonar)
+  }
+
   if @fishery.has_done(:sonar_survey) { return none }
   sonar.widths(@estimate(), @guesses, @fishery.logbook.spring.weather)
 }
@@ -97,6 +105,13 @@ pub proof fn outlook_gives_nothing_away(one: Game, other: Game, quota: Quota, se
   claim one.forecast(quota, seasons) == other.forecast(quota, seasons)
   claim one.young_classes() == other.young_classes()
   claim one.break_even_quota() == other.break_even_quota()
+}
+
+// Nor do the widths know what the survey would read. The quota and the budget don't move them.
+pub proof fn widths_give_nothing_away(one: Game, other: Game) {
+  require one.fishery.logbook == other.fishery.logbook
+
+  claim one.range_widths() == other.range_widths()
 }
 
 pub spec fn differ_only_in_quota(before: Game, after: Game) -> Bool {

@@ -14,6 +14,9 @@ const reading_count = 25
 pub data Widths { now: Size, with_sonar: Size }
 
 pub fn widths(estimate: Estimate, guesses: [Guess], weather: Weather) -> Widths uses nothing {
+  claim result.now == amounts.rounded(estimate.high) - amounts.rounded(estimate.low)
+  claim result.with_sonar <= result.now and result.with_sonar == amounts.rounded(result.with_sonar)
+
   now = amounts.width(estimate.low, estimate.high)
   Widths { now, with_sonar: amounts.rounded_within(expected_width(guesses, weather), now) }
 }

@@ -42,6 +42,7 @@ those:
 - Until this spring's sonar survey is bought, the desk gives the width of the 90% range and about
   how wide a survey would leave it, whatever the budget. An age reading revises both at once, and
   the quota changes neither.
+- The width with sonar is the mean over the readings that the scientist imagines in this weather.
 - Today's width is the range's top less its bottom, as they're written, and isn't rounded again.
   The width with sonar is rounded as other tonnes are, but downward where it would pass today's.
 - The Outlook is the fifth page, during a term only. Its rows are a closure, break-even, the advice,

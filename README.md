@@ -5,6 +5,8 @@ It's 1961. The skippers have never seen so many herring, and the survey boat say
 
 Before you set a quota, the Outlook page shows where it leads: the scientist's forecast for five seasons of it, beside a closure, break-even, the advice and the skippers' wish.
 
+Before you buy a sonar survey, the desk shows what it's worth: how wide this spring's 90% range is, and about how wide a survey would leave it.
+
 ## Playing
 It needs a UTF-8 terminal of at least 80 by 24.
 
@@ -33,6 +35,7 @@ The quota keys, m and b work on the desk and on the Outlook. s, a and Enter work
 - **The fleet never lands more than your quota,** and the logbook's landings are the weight of the fish that were taken, rounded up to a tonne. That it lands all that it can is only tested.
 - **The scientist's estimates and advice come from the logbook alone,** and are never behind it. Two games with the same logbook get the same estimates and advice, whatever their seas. The advice is the largest quota, in whole thousands up to 150,000, that's at most a fifth of the estimate and leaves the low end of the range out of danger, or else a closure. That you can read the whole logbook is only tested.
 - **The outlook comes from the evidence alone.** Two games with the same logbook, boats and savings get the same forecasts, young classes and break-even, whatever their seas. That the boats and savings follow from the logbook is only tested.
+- **The two widths come from the logbook alone,** so neither the quota nor the budget moves them, and they're given just until this spring's survey is bought. Today's is the range's rounded top less its rounded bottom. The width with sonar is a rounded figure, and never more than today's. That it's a fair guide is only tested.
 - **Turning a page leaves the game as it was,** and the actions that set the quota change nothing else in it. Fishing a year records the one-season forecast for the quota that's fished, from just before the season, and research alters no recorded forecast. That this is the forecast that the Outlook shows for next spring is only tested.
 - **Break-even is the least quota, in whole thousands, whose sales cover a fleet's upkeep.** That it's given today's fleet and price is only tested.
 - **A count of futures is written as 0% or 100% just when it's none or all of them,** and is otherwise off by less than a point. The counting is only tested.
@@ -48,10 +51,11 @@ The compiler also enforces the limits in package.stet, which say which modules m
 ## What's only tested
 - **That the uncertainty is honest.** Over 50 seas, the 90% range has to hold the truth in 85% to 95% of springs, and miss on both sides. That's tried with each mix of research, at a light quota and a ruinous one, and with quotas that follow the advice, swing or close seasons. The springs after a closure have to pass by themselves too, and over 400 seas, those with an estimate under 10,000 t have to be from 87% to 93%. However surprising a spring's research is, the top of the range stays over a tenth above the bottom. Given the same luck, the scientist's biology matches the sea's, apart from rounding.
 - **That the outlook is honest.** Five seasons of each of seven quotas, from a closure to 150,000 t, are forecast on 400 seas and then really fished, once after good times and once after a decline. Each coming spring's range, and each young class's, has to hold the truth 85% to 95% of the time, and miss on both sides. The chances of danger and of the town's death have to come true as often as they say, within sampling error. Given the same fish and luck, an imagined future matches the real world, apart from rounding. Every quota meets the same imagined luck.
+- **That the width with sonar is a fair guide.** Surveys are really bought on 40 seas at a light quota and on 240 at a ruinous one. Each kind of weather is judged apart, and in a decline so are estimates above the danger line, under it and under 10,000 t. In each group, the ranges that are left have to average within 7% of the figure, be wider than it 35% to 65% of the time, and be within a third of it 7 times in 10.
 - **That you can see all the evidence.** The logbook is copied back from its pages at 80 by 24, and has to equal the scientist's. The handbook's figures are checked too.
 - **That the screens show the right numbers.** The desk's figures, and its chart's line, range, surveys and bars, are read off the screen in each spring of a few terms. So are the desk's money line, the Outlook's rows, chart and young classes, the bars for ages, and the ending's charts, counts, ledger, score and comparison.
 - **That two policies meet the same luck,** as worked back out of their surveys, catch rates, age samples, spawning and winters. The same keys on the same sea give the same ending, and each adviser's term is one that you could have played.
-- That a term ends the same way whether or not you look at the Outlook, and that the built program's Outlook can follow a key within a tenth of a second.
+- That a term ends the same way whether or not you look at the Outlook, and that the built program's desk and Outlook can follow a key within a tenth of a second.
 - That an estimate is never revised with hindsight.
 - The biology, the prices and the score, and that heeding the scientist beats fixed quotas on average.
 
@@ -63,5 +67,6 @@ The compiler also enforces the limits in package.stet, which say which modules m
 | fishery, sampling, logbook | One term, which hides the world and writes down glimpses of it |
 | guess, scientist, advice, game | The estimates, by a particle filter, and the advice |
 | forecast | Where a quota leads, by playing the scientist's guesses forward |
+| sonar | How wide a survey would leave the range, by trying imagined readings on those guesses |
 | score, attempt | The ending's marks, and the advisers' own terms |
 | app, view, the pages, chart, reports | The screen and its keys |

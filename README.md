@@ -31,20 +31,27 @@ It needs a UTF-8 terminal of at least 80 by 24.
 The quota keys, m and b work on the desk and on the Outlook. s, a and Enter work on the desk alone.
 
 ## What's proved
-- **The fish add up.** In every year class, those that hatched equal those caught, plus those that died, plus those still swimming. From one year to the next, a class only loses fish, and its natural deaths are just what the handbook's rate and that winter kill of those that weren't caught.
-- **The fleet never lands more than your quota,** and the logbook's landings are the weight of the fish that were taken, rounded up to a tonne. That it lands all that it can is only tested.
-- **The scientist's estimates and advice come from the logbook alone,** and are never behind it. Two games with the same logbook get the same estimates and advice, whatever their seas. The advice is the largest quota, in whole thousands up to 150,000, that's at most a fifth of the estimate and leaves the low end of the range out of danger, or else a closure. That you can read the whole logbook is only tested.
-- **The outlook comes from the evidence alone.** Two games with the same logbook, boats and savings get the same forecasts, young classes and break-even, whatever their seas. That the boats and savings follow from the logbook is only tested.
-- **The two widths come from the logbook alone,** so neither the quota nor the budget moves them, and they're given just until this spring's survey is bought. Today's is the range's rounded top less its rounded bottom. The width with sonar is a rounded figure, and never more than today's. That it's a fair guide is only tested.
-- **Turning a page leaves the game as it was,** and the actions that set the quota change nothing else in it. Fishing a year records the one-season forecast for the quota that's fished, from just before the season, and research alters no recorded forecast. That this is the forecast that the Outlook shows for next spring is only tested.
-- **Break-even is the least quota, in whole thousands, whose sales cover a fleet's upkeep.** That it's given today's fleet and price is only tested.
-- **A count of futures is written as 0% or 100% just when it's none or all of them,** and is otherwise off by less than a point. The counting is only tested.
-- **A sea's luck doesn't depend on your choices.** Each year's weather and price come from the sea's number and the year. The trawl, the sonar and the catch rate are worked out from that spring's true stock and that year's luck, and the age sample from the season's catch and its luck. The next year's fish and town follow from this year's, your quota and that luck, and buying research changes neither. A replay starts the same sea afresh. The formulas that turn luck into a reading or a number of young are only tested, as is counting the catch by age.
-- **Boats never come back,** and one leaves only when savings and sales can't cover the fleet's upkeep. Landing more in a season never costs a boat in that season. What the sales come to is only tested.
-- **You get the research that you pay for,** at its price, and each kind once a year at most. Besides a repeat, it's refused only if the term is over, the budget can't cover it or there's no sample to read. A refusal changes nothing. That there's a sample whenever fish were landed is only tested.
-- **The fishery gives out the true stock only when the term is over,** after 25 seasons or the town's death. What it gives is the stock that was there each spring, and the real ledgers. Adding a stock's adults up into tonnes is only tested.
+Here "the evidence" is the logbook, with any ages that have been read.
 
-The proofs stop short of the keys and the screen, and cover the calls that return. That the program never panics isn't proved: its arithmetic and indexes are checked as it runs, as is that no year is fished once the term is over.
+- **The fish add up.** In every year class, those that hatched equal those caught, plus those that died, plus those still swimming. From one year to the next, a class only loses fish. Of those that weren't caught, just as many die as the handbook's rate and that winter call for.
+- **The fleet never lands more than your quota,** and the logbook's landings are the weight of the fish that were taken, rounded up to a tonne. That it lands all that it can is only tested.
+- **The scientist's estimates and advice come from the evidence alone,** and are always up to date with it. Two games with the same evidence get the same estimates and advice, whatever their seas. That you can read all of the evidence is only tested.
+- **The advice is the largest safe quota,** in whole thousands up to 150,000, or a closure if none is safe. A safe quota is at most a fifth of the estimate, and leaves the low end of the range out of danger.
+- **The outlook gives nothing away.** Two games with the same evidence, boats and savings get the same forecasts, young classes and break-even, whatever their seas. That the boats and savings follow from the logbook is only tested.
+- **The two widths come from the evidence alone,** so neither the quota nor the budget moves them. They're there until you buy this spring's survey, and then they go. Today's width is the range's rounded top less its rounded bottom. The width with sonar is rounded too, and is never more than today's. The rounding itself is only tested, as is that the width with sonar is a fair guide.
+- **Turning to a page leaves the game as it was,** and setting the quota changes nothing else.
+- **The ending judges the forecast for the quota that you fished.** Each year's is recorded just before the season, and later research doesn't alter it. That it's the one that the Outlook showed for next spring is only tested.
+- **Break-even is the least quota, in whole thousands, whose sales cover a fleet's upkeep.** That it uses today's fleet and price is only tested.
+- **A chance is 0% or 100% just when it happens in none or all of the imagined futures.** Any other is within a point of their share. Counting those futures is only tested.
+- **A sea's luck doesn't depend on your choices.** Each year's weather and price come from the sea's number and the year. The trawl, the sonar and the catch rate come from that spring's true stock and that year's luck, and the age sample from the season's catch and its luck. Next year's fish and town follow from this year's, your quota and that luck, and buying research changes neither. A replay starts the same sea afresh. The formulas that turn luck into a reading or a number of young are only tested, as is counting the catch by age.
+- **Boats never come back,** and some leave just when savings and sales can't cover the fleet's upkeep. Landing more in a season never costs a boat in that season. How many boats leave is only tested.
+- **You get the research that you pay for,** at its price, and each kind once a year at most. It's refused only if you already have it, the term is over, the budget can't cover it or there's no sample to read. A refusal changes nothing. That there's a sample whenever fish were landed is only tested.
+- **The true stock is given out only when the term is over,** after 25 seasons or the town's death. You then get the stock that was really there each spring, and the real ledgers. Adding the adults up into tonnes is only tested.
+
+Three gaps run through these rules:
+- **The town's money.** What a catch sells for, and how much the town has saved after a season, are only tested. The rules for break-even and for boats rest on them.
+- **The keys and the screen.** That each key does its job and nothing more, and that each page shows the right figures, is only tested.
+- **Crashes.** It isn't proved that the program never crashes. It checks its arithmetic and indexes as it runs, and that no year is fished once the term is over, and a failed check is a panic.
 
 The compiler also enforces the limits in package.stet, which say which modules may draw a sea's luck, or start or advance a game.
 

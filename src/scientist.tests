@@ -194,3 +194,13 @@ test "whatever a spring's research finds, the range leaves doubt on both sides" 
   estimate = latest(logbook)
   expect estimate.low < estimate.best < estimate.high and width(estimate) > 1.1
 }
+
+// The fleet had days to spare, so it took 70% of all that its nets could hold. By the handbook, no
+// more than `most` can be left of that.
+test "when the fish only just run out, the range allows for no more than can be left" {
+  (sea, year, landed, most) =
+    each((7236, 1973, 83_773, 196_000), (943, 1971, 82_557, 193_000), (675, 1968, 83_181, 194_000))
+  logbook = played(sea, 85_000, []).logbook
+  expect logbook.past[year - 1957].season.landed == landed
+  expect estimates(logbook)[year + 1 - 1957].high <= most
+}

@@ -960,3 +960,11 @@ test "the widths of a huge range fit the desk" {
   expect shown_widths(screen) is some((now, _)) and now == width_by_hand(screen) and now > 1_000_000
   expect not screen.contains("…")
 }
+
+test "a term in which the fish only just run out ends as it always has" {
+  var player = Player.new(sea: 7236)
+  ending = player.press("\r".repeat(25))
+  expect ending.contains("In 20 seasons you landed 1,234,000 t, and kept 9 of 40 boats.")
+  expect ending.contains("Score 9:")
+  expect player.press(left.repeat(7)).contains("1974: truly 44,000 t")
+}

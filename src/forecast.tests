@@ -85,10 +85,30 @@ test "every quota meets the same luck, so one more tonne makes next to no differ
 // A spring of some term: what can be seen then, and what's really there.
 data Scene { fishery: Fishery, guesses: List<Guess>, world: World }
 
+fn Scene.of(take fishery: Fishery) -> Scene {
+  var world = World.new(fishery.sea)
+  for entry in fishery.logbook.past {
+    year = entry.spring.year
+    world = world.after_year(year, luck_of(fishery.sea, year), entry.season.quota).world
+  }
+
+  Scene { fishery, guesses: scientist.assess(fishery.logbook).guesses, world }
+}
+
+// Buys sonar if `mix` is odd, and ages if it's 2 or 3.
+fn buy_mix(edit fishery: Fishery, mix: Int) {
+  for (research, is_wanted) in [
+    (Research.sonar_survey, mix % 2 == 1),
+    (Research.age_reading, mix >= 2),
+  ] {
+    if is_wanted and fishery.refusal(research) is none { fishery.buy(research) }
+  }
+}
+
 // The sea's number picks the mix of research, and how many seasons are fished at this quota first.
 // The scene is earlier if the town would die by then.
 fn Scene.new(sea: Sea, quota: Quota) -> Scene {
-  var fishery = Fishery.new(sea), world = World.new(sea)
+  var fishery = Fishery.new(sea)
   for season in 0..=sea % 15 {
     if season > 0 {
       var next = copy fishery
@@ -97,20 +117,10 @@ fn Scene.new(sea: Sea, quota: Quota) -> Scene {
       fishery = next
     }
 
-    for (research, is_wanted) in [
-      (Research.sonar_survey, sea % 2 == 1),
-      (Research.age_reading, sea % 4 >= 2),
-    ] {
-      if is_wanted and fishery.refusal(research) is none { fishery.buy(research) }
-    }
+    buy_mix(edit fishery, sea % 4)
   }
 
-  for entry in fishery.logbook.past {
-    year = entry.spring.year
-    world = world.after_year(year, luck_of(sea, year), entry.season.quota).world
-  }
-
-  Scene { fishery, guesses: scientist.assess(fishery.logbook).guesses, world }
+  Scene.of(fishery)
 }
 
 // Where the truth lay, compared with a range.
@@ -208,6 +218,51 @@ test "a held quota's ranges and chances are honest, in good times and in a decli
   }
 
   expect doubtful_dangers >= 400 and doubtful_deaths >= 40
+}
+
+// The first spring, if any, after the fleet has fallen short by over `least` percent of what it had
+// the quota and the days to land, and by no more than `most`.
+fn after_shortfall(sea: Sea, mix: Int, least: Percent, most: Percent) -> Scene? {
+  var fishery = Fishery.new(sea)
+  buy_mix(edit fishery, mix)
+  while not fishery.is_over() {
+    fishery.advance(85_000)
+    buy_mix(edit fishery, mix)
+    last = fishery.logbook.past[fishery.logbook.past.size - 1]
+    shortfall = last.attempted() - last.season.landed
+    if least * last.attempted() < 100 * shortfall <= most * last.attempted() {
+      return Scene.of(fishery)
+    }
+  }
+
+  none
+}
+
+// The truth is under a twentieth of the ranges, over a twentieth, and under half of the estimates.
+fn expect_balanced(trials: [(Int, Estimate)]) {
+  expect_fair(trials.map(((truth, range)) => Bet { percent: 5, came_true: truth < range.low }))
+  expect_fair(trials.map(((truth, range)) => Bet { percent: 5, came_true: truth > range.high }))
+  expect_fair(trials.map(((truth, range)) => Bet { percent: 50, came_true: truth < range.best }))
+}
+
+test "the estimate and next spring's forecast are honest after a shortfall of any size" {
+  set_time_limit(300s)
+  (least, most) = each((0, 3), (3, 8), (8, 100))
+  has_research = each(false, true)
+  var estimates = List<(Int, Estimate)>(), forecasts = List<(Int, Estimate)>(), sea = 0
+  while estimates.size < 600 {
+    sea += 1
+    mix = if has_research { 1 + sea % 3 } else { 0 }
+    scene = after_shortfall(sea, mix, least, most) else continue
+    estimate = Estimate.of(scene.guesses.map(guess => Int(guess.adults())))
+    estimates.push((scene.world.stock.adult_tonnes(), estimate))
+    quota = [0, 40_000, 85_000, 150_000][sea % 4]
+    found = of_quota(scene.guesses, scene.fishery.logbook.spring, scene.fishery.town(), quota, 1)
+    forecasts.push((scene.sequel(quota).stocks[0], found.stocks[0]))
+  }
+
+  expect_balanced(estimates)
+  expect_balanced(forecasts)
 }
 
 // The desk rounds the savings, and a forecast starts from the exact sum.

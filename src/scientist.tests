@@ -204,3 +204,45 @@ test "when the fish only just run out, the range allows for no more than can be 
   expect logbook.past[year - 1957].season.landed == landed
   expect estimates(logbook)[year + 1 - 1957].high <= most
 }
+
+// Fishes hard until the fish run out. That last season's quota is then made `spare` tonnes more
+// than the fleet could find, so it falls short by that much, or else lands it all.
+fn on_the_brink(sea: Sea, spare: Int) -> Logbook {
+  var fishery = Fishery.new(sea)
+  while not fishery.is_over() {
+    var next = copy fishery
+    next.advance(140_000)
+    last = next.logbook.past[next.logbook.past.size - 1]
+    if last.season.landed < last.attempted() {
+      fishery.advance(max(last.season.landed + spare, 0))
+      break
+    }
+
+    fishery = next
+  }
+
+  fishery.logbook
+}
+
+type Spare = Int where -10_000 <= it <= 10_000
+
+// Landings are weighed to the tonne, so a stock that would have yielded more or less is ruled out.
+test "every guess that's kept would have landed just what the fleet did" (sea: Sea, spare: Spare) {
+  set_time_limit(120s)
+  logbook = on_the_brink(sea, spare)
+  landed = logbook.past[logbook.past.size - 1].season.landed
+  for guess in assess(logbook).guesses { expect (guess.landed() - landed).abs() <= 1 }
+}
+
+// The most is left if every fish was three years old, and the winter was the mildest. The nets hold
+// half of those, 88% of the rest survive, and each grows from 140 grams to 200.
+test "once the fish run out, if only by a tonne, the range allows for no more than can be left" {
+  set_time_limit(120s)
+  for sea in 1..=200 {
+    logbook = on_the_brink(sea, 1)
+    last = logbook.past[logbook.past.size - 1]
+    expect last.season.landed == last.attempted() - 1
+    escaped = F64(last.season.landed) / 0.7 / 0.5 - F64(last.season.landed)
+    expect F64(latest(logbook).high) <= escaped * 0.88 * 200.0 / 140.0
+  }
+}

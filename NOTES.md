@@ -10,7 +10,8 @@ None.
 3. **The scientist knows nothing that I can't see.** The estimate and the recommended quota come
    from the logbook and the handbook alone, and the true stock stays hidden until the end.
 4. **The scientist's range is honest.** The truth is inside a 90% range about 9 times in 10, even
-   in a collapse, and a surprise never makes the scientist certain.
+   in a collapse, and a surprise never makes the scientist certain. It misses on both sides,
+   however near the fleet came to landing all that it could have.
 5. **The same sea brings the same luck,** whatever quotas I set and whatever research I buy.
 6. **A boat that leaves is gone for good,** and none leaves while the harbor can pay its way.
 7. **I get the research that I pay for,** and never pay twice or with money that isn't there.
@@ -35,6 +36,8 @@ those:
 - The player inherits four logged seasons, 1957 to 1960, which don't count toward the score.
 - A quota is from 0 to 150,000 tonnes, and carries over from one year to the next.
 - The fleet lands less than the quota if it has too few boats or days, or if the fish run out.
+- The scientist takes the landings at their word. If the fish ran out, by however little, the fleet
+  took 70% of what its nets could hold. If they didn't, it took no more than that.
 - A collapse of the stock doesn't end the term, since that would give the truth away. Only the
   town's death ends it early, and a dead town's boats earn no marks.
 - Research revises this year's estimate at once. Earlier estimates are never revised, so the ending

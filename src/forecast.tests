@@ -246,11 +246,11 @@ fn expect_balanced(trials: [(Int, Estimate)]) {
 }
 
 test "the estimate and next spring's forecast are honest after a shortfall of any size" {
-  set_time_limit(300s)
+  set_time_limit(600s)
   (least, most) = each((0, 3), (3, 8), (8, 100))
   has_research = each(false, true)
   var estimates = List<(Int, Estimate)>(), forecasts = List<(Int, Estimate)>(), sea = 0
-  while estimates.size < 600 {
+  while estimates.size < 1500 {
     sea += 1
     mix = if has_research { 1 + sea % 3 } else { 0 }
     scene = after_shortfall(sea, mix, least, most) else continue

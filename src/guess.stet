@@ -11,9 +11,16 @@ import ./logbook { Ages, Spring, Year, false_echo_tonnes }
 // A number of fish for each age, starting with the one-year-olds.
 type ByAge = [F64; max_age]
 
-// A guess can't hit the landings to the tonne, so it's allowed about this error in the logarithm.
-// Once the fish run out, this sets the width of the range.
-const landings_error = 0.04
+const max_share = F64(max_harvest) / 100.0
+
+// When the fish run out, the landings say just how many there were. No guess can hit that to the
+// tonne, so it's allowed about this error in the logarithm, and is then scaled to fit. With less,
+// too few guesses survive to foresee a recovery. With more, a nearly empty sea's range is too wide.
+const run_out_error = 0.1
+
+// Otherwise they say only that there were enough. This error is slight, or the guesses that had too
+// few would pile up at just enough, and make the range too gloomy.
+const enough_error = 0.004
 
 // Every age gets at least this share of a sample, so that one stray fish can't rule out every
 // guess.
@@ -70,12 +77,17 @@ pub fn Guess.pass_year(edit self, attempted_tonnes: Int, spawning: Spawning, sev
   @pass_winter(severity, spawning.young * spawning_strength(@adult_tonnes()))
 }
 
-fn Guess.fish_for(edit self, wanted_tonnes: F64) {
+// The fish that the nets can hold.
+fn Guess.nettable(self) -> ByAge {
   var nettable = copy @fish
   for at, edit count in nettable { count *= F64(traits(at + 1).netted) / 100.0 }
-  most = F64(max_harvest) / 100.0
+  nettable
+}
+
+fn Guess.fish_for(edit self, wanted_tonnes: F64) {
+  nettable = @nettable()
   available = tonnes(nettable)
-  share = if wanted_tonnes < most * available { wanted_tonnes / available } else { most }
+  share = if wanted_tonnes < max_share * available { wanted_tonnes / available } else { max_share }
   for at, count in nettable {
     @last_catch[at] = count * share
     @fish[at] -= count * share
@@ -111,10 +123,20 @@ pub fn Guess.fit_to_spring(self, spring: Spring) -> F64 {
   fit
 }
 
-// The same for the landings of the year that it has just lived through. The extra tonne keeps a
-// closed season from dividing by zero.
-pub fn Guess.fit_to_landings(self, landed: Int) -> F64 {
-  fit_to_reading(F64(landed) + 1.0, tonnes(@last_catch) + 1.0, landings_error)
+// The same for the landings of the year that it's about to live through. A guess that would yield
+// more or less than the fleet landed is also scaled to yield just that.
+pub fn Guess.match_landings(edit self, year: Year) -> F64 {
+  // The extra tonne keeps an empty sea from dividing by zero.
+  landed = F64(year.season.landed) + 1.0
+  findable = max_share * tonnes(@nettable()) + 1.0
+  if findable >= landed and not year.ran_out_of_fish() { return 0.0 }
+
+  for edit count in @fish { count *= landed / findable }
+  fit_to_reading(
+    landed,
+    findable,
+    if year.ran_out_of_fish() { run_out_error } else { enough_error },
+  )
 }
 
 pub fn fit_to_reading(reading: F64, expected: F64, error: F64) -> F64 {

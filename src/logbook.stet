@@ -40,6 +40,8 @@ pub fn Year.attempted(self) -> Int {
   min(@season.quota, @season.boats * @spring.weather.fishing_days * @season.tonnes_a_day)
 }
 
+pub fn Year.ran_out_of_fish(self) -> Bool { @season.landed < @attempted() }
+
 pub data Logbook { past: List<Year>, spring: Spring }
 
 // Every spring so far, including this one.

@@ -19,7 +19,7 @@ pub fn from_skippers(logbook: Logbook) -> Str {
   rate = last.season.tonnes_a_day
   record = logbook.past.map(year => year.season.tonnes_a_day).max() else rate
   if last.season.quota == 0 { return "A whole year tied up at the quay, and for what?" }
-  if last.season.landed < last.attempted() or rate * 2 < record {
+  if last.ran_out_of_fish() or rate * 2 < record {
     return "We searched every bank, and the schools just weren't there."
   }
 

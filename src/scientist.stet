@@ -56,8 +56,8 @@ fn revised(
       guess.blur(edit rng)
       var next = copy guess, fit = 0.0
       if last_year is some(year) {
+        fit = next.match_landings(year)
         next.live_through(year, edit rng)
-        fit = next.fit_to_landings(year.season.landed)
       }
 
       fits.push(fit + next.fit_to_spring(spring))

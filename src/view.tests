@@ -945,7 +945,7 @@ test "the widths can be checked by hand all through a collapse, and nothing is c
     expect now == width_by_hand(screen) and after <= now and after == amounts.rounded(after)
     expect not screen.contains("…")
     if year == 1971 {
-      expect side_panel_lines(screen).has("90% 600–900 t") and now == 300
+      expect side_panel_lines(screen).has("90% 700–900 t") and now == 200
     }
 
     _ = player.press("\r")

@@ -968,3 +968,21 @@ test "a term in which the fish only just run out ends as it always has" {
   expect ending.contains("Score 9:")
   expect player.press(left.repeat(7)).contains("1974: truly 44,000 t")
 }
+
+test "n asks before it forgets my attempts at a sea" {
+  set_time_limit(120s)
+  var player = Player.new(sea: 5)
+  _ = player.press(up.repeat(7) + "\r".repeat(25))
+  ending = player.press("r" + up.repeat(7) + down + "\r".repeat(25))
+  question = player.press("n")
+  expect question.contains("Your 2 attempts at sea 5 will be forgotten.")
+  expect player.press("r") == question
+  expect player.press("n") == ending
+
+  compare = player.press("6")
+  expect compare.contains("│ Your attempt 1 ") and compare.contains("│ Your attempt 2 ")
+  expect player.press("n").contains("will be forgotten") and player.press("\x1b") == compare
+
+  Random.below.answer_next(41)
+  expect player.press("ny").contains("Sea 42 · 1961 (1 of 25)")
+}

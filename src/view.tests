@@ -986,3 +986,43 @@ test "n asks before it forgets my attempts at a sea" {
   Random.below.answer_next(41)
   expect player.press("ny").contains("Sea 42 · 1961 (1 of 25)")
 }
+
+// Every key that types something, and every key or click that the screen listens for.
+fn Player.inputs(self) -> List<tui.Event> {
+  typed = List.filled_by(95, at => tui.Event.key(:char(Char(u8(32 + at))), :plain))
+  typed + @session.active_events()
+}
+
+// Someone who has played a sea once, and is on a page of the ending or of a replay.
+fn returning_player(is_replaying: Bool, page_key: Str) -> Player {
+  var player = Player.new()
+  player.finish(:closure)
+  _ = player.press(if is_replaying { "r{page_key}" } else { page_key })
+  player
+}
+
+test "no one key or click, on any page, leaves the sea or forgets an attempt" {
+  set_time_limit(120s)
+  before = returning_player(each(false, true), each("1", "2", "3", "4", "5", "6"))
+  for input in before.inputs() {
+    var player = copy before
+    player.session.send_event(input)
+    _ = player.screen()
+    expect player.app.game.fishery.sea == 1 and player.app.entries == before.app.entries
+  }
+}
+
+test "under the question about a new sea, only y, n and Esc do anything" {
+  set_time_limit(120s)
+  var asked = returning_player(false, each("1", "6"))
+  beneath = asked.inputs()
+  question = asked.press("n")
+  for input in beneath + asked.inputs() {
+    if input is :key(:char('y' | 'n') | :escape, _) { continue }
+    var player = copy asked
+    player.session.send_event(input)
+    expect player.screen() == question and not player.session.has_quit()
+    expect player.app.page == asked.app.page and player.app.compared == asked.app.compared
+    expect player.app.years_back == asked.app.years_back
+  }
+}

@@ -68,6 +68,7 @@ those:
 - Ages can be read only if fish were landed the season before. A second look at them is free.
 - In the comparison, the scientist follows their own advice, and buys a sonar survey every second
   year and an age reading every third. The skippers set the quota that they ask for.
-- A new sea forgets the attempts at the last one.
+- A new sea forgets the attempts at the last one. So n asks first, and names the sea and how many of
+  my attempts would go. y starts the new sea, n or Esc changes nothing, and no other key acts.
 - Quitting in the middle of a term asks first. On quitting, the program prints the sea's number.
 - In a terminal smaller than 80 by 24, the game waits for more room, and q quits without asking.

@@ -25,7 +25,7 @@ It needs a UTF-8 terminal of at least 80 by 24.
 | Enter | Fish the year |
 | Tab, or a digit | Turn to the logbook, the ages, the handbook or the Outlook. Esc goes back |
 | ? | Open the handbook, which has the rules, the figures and the scoring |
-| r, n | On the ending's Truth and Compare pages, replay this sea or start a new one |
+| r, n | On the ending's Truth and Compare pages, replay this sea or start a new one. n asks first |
 | q | Quit |
 
 The quota keys, m and b work on the desk and on the Outlook. s, a and Enter work on the desk alone.

@@ -15,7 +15,7 @@ pub table Page | title: Str {
   compare      | "Compare"
 }
 
-pub type Dialog = briefing | quit
+pub type Dialog = briefing | quit | new_sea
 
 pub data Entry { name: Text, attempt: Attempt }
 
@@ -126,13 +126,12 @@ fn App.end_term(edit self, take finished: Attempt) {
     })
   }
 
-  @entries.push(Entry {
-    name: "Your attempt {@entries.size - Adviser.all.size + 1}",
-    attempt: finished,
-  })
-
+  @entries.push(Entry { name: "Your attempt {@attempt_count() + 1}", attempt: finished })
   @page = :truth
 }
+
+// How many terms the player has finished at this sea.
+pub fn App.attempt_count(self) -> Size { max(@entries.size - Adviser.all.size, 0) }
 
 pub fn App.latest_entry(self) -> read Entry { @entries.last() else panic("a term has ended") }
 

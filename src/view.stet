@@ -47,6 +47,7 @@ fn screen(edit app: App) {
   match app.dialog {
     some(:briefing) => briefing_dialog(edit app)
     some(:quit) => quit_dialog(edit app)
+    some(:new_sea) => new_sea_dialog(edit app)
     none => {}
   }
 }
@@ -63,7 +64,7 @@ fn handle_keys(edit app: App) {
   if ui.is_pressed(:escape) { app.turn_to(pages[0]) }
   if app.page is :truth | :compare {
     if ui.is_pressed(:char('r')) { app.replay() }
-    if ui.is_pressed(:char('n')) { app.start_sea(any_sea()) }
+    if ui.is_pressed(:char('n')) { app.dialog = :new_sea }
   }
 
   if ui.is_pressed(:char('q')) {
@@ -169,6 +170,16 @@ fn quit_dialog(edit app: App) {
     ui.text(" This term won't be saved.")
     key_line([("y", "quit"), ("n", "keep playing")])
     if ui.is_pressed(:char('y')) { ui.quit() }
+    if ui.is_pressed(:char('n')) or ui.is_pressed(:escape) { app.dialog = none }
+  })
+}
+
+fn new_sea_dialog(edit app: App) {
+  ui.dialog("new sea", "Start a new sea?", width: :fixed(56), gap: 1, () => {
+    attempts = app.attempt_count().with_noun("attempt", "attempts")
+    ui.text(" Your {attempts} at sea {app.game.fishery.sea} will be forgotten.")
+    key_line([("y", "new sea"), ("n", "keep this one")])
+    if ui.is_pressed(:char('y')) { app.start_sea(any_sea()) }
     if ui.is_pressed(:char('n')) or ui.is_pressed(:escape) { app.dialog = none }
   })
 }

@@ -267,11 +267,12 @@ test "a replay hides the earlier endings until it's over" {
   expect not player.press("6").contains("Compare") and player.app.page is :desk
 }
 
-test "n starts another sea with nothing to compare, but only after an ending" {
+test "n and y start another sea with nothing to compare, but only after an ending" {
   var player = Player.new()
   expect player.press("\rnr").contains("Sea 1 · 1962")
   Random.below.answer_next(41)
-  expect player.press(down.repeat(9) + "\r".repeat(6) + "n").contains("Sea 42 · 1961")
+  expect player.press(down.repeat(9) + "\r".repeat(6) + "n").contains("Your 1 attempt at sea 1 ")
+  expect player.press("y").contains("Sea 42 · 1961")
   expect player.app.entries.is_empty()
 }
 

@@ -1027,3 +1027,31 @@ test "under the question about a new sea, only y, n and Esc do anything" {
     expect player.app.years_back == asked.app.years_back
   }
 }
+
+// Steps back through the ending, and returns where each year says that the truth was, from 1957 on.
+fn Player.read_places(edit self) -> List<Text> {
+  var places = List<Text>()
+  for year in reverse 1957..=@app.game.fishery.year() {
+    screen = @screen()
+    said = ["inside", "under", "over"].filter(place => {
+      screen.contains("In {year} the truth was {place} the range")
+    })
+
+    expect said.size == 1 and not screen.contains("…")
+    places.insert(0, said[0])
+    _ = @press(left)
+  }
+
+  places
+}
+
+test "the ending's count can be checked by stepping through the years" {
+  set_time_limit(120s)
+  (sea, keys) = each((3, up.repeat(7) + "\r".repeat(25)), (864_229, "m\r".repeat(25)))
+  var player = Player.new(sea: sea)
+  ending = player.press(keys)
+  places = player.read_places()
+  inside = places.count(place => place == "inside")
+  expect ending.contains("the scientist's range in {inside} springs of {places.size}.")
+  if sea == 3 { expect places.size == 17 and inside < 17 }
+}

@@ -10,6 +10,7 @@ import ./scientist
 import ./sea { Sea }
 import ./sonar
 import ./weather { Weather }
+import ./world { Quota }
 
 const up = "\x1b[A"
 const down = "\x1b[B"
@@ -1054,4 +1055,41 @@ test "the ending's count can be checked by stepping through the years" {
   inside = places.count(place => place == "inside")
   expect ending.contains("the scientist's range in {inside} springs of {places.size}.")
   if sea == 3 { expect places.size == 17 and inside < 17 }
+}
+
+test "each year says where the unrounded truth lay, and those inside are as many as the count" (
+  sea: Sea,
+  quota: Quota,
+) {
+  set_time_limit(300s)
+  var player = Player.new(sea: sea)
+  player.app.game.quota = quota
+  ending = player.press("\r".repeat(25))
+  truths = true_stock(player.app.game.fishery)
+  places = player.read_places()
+  for at, estimate in scientist.estimates(player.app.game.fishery.logbook) {
+    expect (places[at] == "under") == (truths[at] < estimate.low)
+    expect (places[at] == "over") == (truths[at] > estimate.high)
+  }
+
+  inside = places.count(place => place == "inside")
+  expect ending.contains("the scientist's range in {inside} springs of {places.size}.")
+}
+
+test "a year's figures fit the ending, even if all four are over a million" {
+  set_time_limit(120s)
+  var player = Player.new(sea: 379), huge = 0
+  _ = player.press(down.repeat(5) + left.repeat(5) + "\r".repeat(25))
+  truths = true_stock(player.app.game.fishery)
+  for at, estimate in reverse copy player.app.game.estimates {
+    expect has_line(
+      player.screen(),
+      "┊ {1957 + at}: truly {amounts.tonnes(truths[at])}, estimated at "
+        + "{amounts.tonnes(estimate.best)} ({amounts.range(estimate.low, estimate.high)})",
+    )
+    if min(truths[at], estimate.low) > 1_000_000 { huge += 1 }
+    _ = player.press(left)
+  }
+
+  expect huge > 0
 }

@@ -25,6 +25,8 @@ None.
 11. **The width with sonar is a fair guide.** Over many springs, in each kind of weather and in a
     decline too, it's neither too hopeful nor too gloomy about the ranges that surveys leave. Like
     the estimate, it comes only from evidence that I can see.
+12. **I can check the ending's count.** Its count of the scientist's ranges equals the number of
+    years that it shows as inside.
 
 ## Other rules
 The handbook in the game gives the biology, the town's money, the Outlook and the score. Besides
@@ -62,6 +64,8 @@ those:
   the outlook at once.
 - When the likely landings, rounded as they're written, are under my quota, the desk works out the
   money, the boats and the town's fate from that rounded figure. Otherwise it uses the whole quota.
+- Each year of the ending says whether the truth was inside the range, under it or over it. That and
+  the counts go by the unrounded figures, and a range includes its ends.
 - The ending counts the springs in which the truth was inside the range forecast the year before,
   for the quota that I set and with the research that I had by then, whether or not I looked.
 - The town reports an idle cannery after a season of under 12,000 tonnes, unless boats have left.

@@ -20,7 +20,7 @@ pub fn show(edit app: App) {
   ui.panel("What was really in the sea, in thousands of tonnes of adults", height: :fill, () => {
     ui.canvas((edit frame) => draw_truth(edit frame, attempt.adults, estimates, at))
     legend()
-    year_line(first_logged + at, attempt.adults[at], estimates[at])
+    year_lines(first_logged + at, attempt.adults[at], estimates[at])
   })
 
   ui.column(padding: (1, 0), () => {
@@ -82,7 +82,7 @@ fn legend() {
   )
 }
 
-fn year_line(year: Int, adults: Tonnes, estimate: Estimate) {
+fn year_lines(year: Int, adults: Tonnes, estimate: Estimate) {
   ui.styled_text(
     [
       Run { text: " ┊ {year}: ", style: ink.strong },
@@ -93,12 +93,22 @@ fn year_line(year: Int, adults: Tonnes, estimate: Estimate) {
     ],
     wraps: false,
   )
+  ui.label(
+    "   In {year} the truth was {place_of(adults, estimate).name} the range, by the unrounded figures."
+  )
+}
+
+// Where the truth lay, compared with a range.
+type Place = under | inside | over
+
+fn place_of(adults: Tonnes, estimate: Estimate) -> Place {
+  if adults < estimate.low { :under } else if adults > estimate.high { :over } else { :inside }
 }
 
 fn hits(adults: [Tonnes], estimates: [Estimate]) -> Int {
   var count = 0
   for at, estimate in estimates {
-    if estimate.low <= adults[at] <= estimate.high { count += 1 }
+    if place_of(adults[at], estimate) is :inside { count += 1 }
   }
 
   count
@@ -135,3 +145,7 @@ expect verdict(99_999, Town.new().after_season(0, 200))
   == "The herring are in danger. The town is smaller, but alive."
 
 expect hits([9, 10, 30, 31], [Estimate { low: 10, best: 20, high: 30 }; 4]) == 2
+
+expect [9, 10, 30, 31].map(
+  adults => place_of(adults, Estimate { low: 10, best: 20, high: 30 }).name
+) == ["under", "inside", "inside", "over"]

@@ -39,8 +39,11 @@ pub fn fish(count: Size) -> Text {
 }
 
 expect tonnes(0) == "0 t"
-expect tonnes(1250) == "1,300 t"
-expect tonnes(447_499) == "447,000 t"
+
+expect [61, 104, 155, 232, 994, 995, 1250, 447_499].map(amount => tonnes(amount))
+  == ["61 t", "100 t", "160 t", "230 t", "990 t", "1,000 t", "1,300 t", "447,000 t"]
+
+expect range(155, 232) == "160–230 t"
 expect range(9000, 20_400) == "9,000–20,000 t"
 expect width(311_795, 666_441) == 354_000
 expect width(9440, 20_400) == 10_600

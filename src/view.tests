@@ -1093,3 +1093,22 @@ test "a year's figures fit the ending, even if all four are over a million" {
 
   expect huge > 0
 }
+
+test "with a few hundred tonnes left, the desk still shows the scientist's doubt" {
+  set_time_limit(120s)
+  var player = Player.new(sea: 666)
+  _ = player.press("{down.repeat(9)}\r\r\r{right.repeat(6)}\rb\r{up.repeat(15)}")
+  screen = player.press("\r".repeat(13))
+  expect screen.contains("1979 (19 of 25)") and player.app.game.estimate().high < 1000
+  expect shown_widths(screen) is some((now, after)) and now == width_by_hand(screen) and after > 0
+  surveyed = player.press("s")
+  expect surveyed.contains("Sonar: ") and width_by_hand(surveyed) > 0
+}
+
+test "with a few hundred tonnes left, the ending still shows the scientist's doubt" {
+  var player = Player.new(sea: 126)
+  line = player.press("\r".repeat(25)).lines().first_where(line => line.contains("1971: truly"))
+  range = (line else panic("the term ends in 1971")).cut('(').1 else panic("there's a range")
+  ends = range.cut(' ').0.split_text("–").map(end => figure(end))
+  expect ends[0] < ends[1] < 1000
+}

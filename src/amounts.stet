@@ -2,6 +2,8 @@
 
 // To the nearest thousand, or the nearest hundred if it's under 10,000. Under 100, it's exact.
 pub fn rounded(amount: Size) -> Int {
+  claim 20 * (result - amount).abs() <= amount
+
   step = step_for(amount)
   (amount + step / 2) / step * step
 }
@@ -19,7 +21,12 @@ pub fn rounded_within(amount: Size, most: Size) -> Int {
 }
 
 // A range's top less its bottom, as they're written. That may have more figures than either.
-pub fn width(low: Size, high: Size) -> Int { rounded(high) - rounded(low) }
+pub fn width(low: Size, high: Size) -> Int {
+  // Rounding never hides a doubt of over a tenth.
+  claim if 10 * high > 11 * low { result > 0 }
+
+  rounded(high) - rounded(low)
+}
 
 pub fn tonnes(amount: Size) -> Text { "{rounded(amount).with_commas()} t" }
 

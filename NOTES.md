@@ -44,6 +44,8 @@ those:
   town's death ends it early, and a dead town's boats earn no marks.
 - Research revises this year's estimate at once. Earlier estimates are never revised, so the ending
   shows each as it stood when that year's quota was set.
+- Rounded tonnes and numbers of fish are exact under 100, to tens under 1,000, to hundreds under
+  10,000, and then to thousands. Halves go up.
 - Until this spring's sonar survey is bought, the desk gives the width of the 90% range and about
   how wide a survey would leave it, whatever the budget. An age reading revises both at once, and
   the quota changes neither.

@@ -1,6 +1,7 @@
 // How amounts are written on the screen.
 
-// To the nearest thousand, or the nearest hundred if it's under 10,000. Under 100, it's exact.
+// To the nearest thousand, or hundred if it's under 10,000, or ten if it's under 1,000. Halves go
+// up. Under 100, it's exact.
 pub fn rounded(amount: Size) -> Int {
   claim 20 * (result - amount).abs() <= amount
 
@@ -8,8 +9,11 @@ pub fn rounded(amount: Size) -> Int {
   (amount + step / 2) / step * step
 }
 
-fn step_for(amount: Size) -> Int {
-  if amount < 100 { 1 } else if amount < 10_000 { 100 } else { 1000 }
+table step_for(amount: Size) -> Int {
+  0..=99      => 1
+  100..=999   => 10
+  1000..=9999 => 100
+  else        => 1000
 }
 
 // Rounds in the same way, unless that would pass `most`. Then it's `most`, rounded down.

@@ -630,7 +630,7 @@ fn Player.money_line(edit self) -> Text { @screen().lines()[22].trim() }
 test "the desk doesn't promise money from fish that aren't there" {
   var player = Player.new(sea: 5)
   screen = player.press(up.repeat(7) + "\r".repeat(10))
-  expect side_panel_lines(screen).has("Adult stock 700 t") and screen.contains("13 of 40")
+  expect side_panel_lines(screen).has("Adult stock 740 t") and screen.contains("13 of 40")
   likely = figure(player.money_line().words().list()[3])
   expect likely < 5000 and not screen.contains("clears 16.5M kr")
   expect player.money_line()
@@ -947,7 +947,7 @@ test "the widths can be checked by hand all through a collapse, and nothing is c
     expect now == width_by_hand(screen) and after <= now and after == amounts.rounded(after)
     expect not screen.contains("…")
     if year == 1971 {
-      expect side_panel_lines(screen).has("90% 700–900 t") and now == 200
+      expect side_panel_lines(screen).has("90% 660–890 t") and now == 230
     }
 
     _ = player.press("\r")

@@ -1112,3 +1112,32 @@ test "with a few hundred tonnes left, the ending still shows the scientist's dou
   ends = range.cut(' ').0.split_text("–").map(end => figure(end))
   expect ends[0] < ends[1] < 1000
 }
+
+// Whether Compare's table has this manager's row in view.
+fn has_row(screen: Str, name: Str) -> Bool { screen.contains("│ {name}  ") }
+
+test "Compare opens with the attempt that I've just played in view, and any row can be chosen" {
+  set_time_limit(300s)
+  var player = Player.new(sea: 5)
+  var names = Set.of(["The scientist", "The skippers"].map(name => "{name}"))
+  for number in 1..=7 {
+    if number > 1 { _ = player.press("r") }
+    screen = player.press(up.repeat(7) + down.repeat(number - 1) + "\r".repeat(25) + "6")
+    expect has_row(screen, "Your attempt {number}")
+    expect has_line(screen, comparison_row("Your attempt {number}", player.app.game.fishery))
+    expect has_line(screen, "⠶ Your attempt {number} ● The scientist")
+    names.add("Your attempt {number}")
+  }
+
+  var chosen = Set<Text>()
+  for step in 0..9 {
+    screen = player.press(if step == 0 { "" } else { down })
+    for name in names {
+      if has_line(screen, "⠶ Your attempt 7 ● {name}") and has_row(screen, name) {
+        chosen.add(name)
+      }
+    }
+  }
+
+  expect chosen == names
+}

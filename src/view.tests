@@ -1141,3 +1141,16 @@ test "Compare opens with the attempt that I've just played in view, and any row 
 
   expect chosen == names
 }
+
+test "the latest attempt is in view however many there are, whichever row was chosen before" {
+  set_time_limit(300s)
+  var player = Player.new(each((80, 24), (132, 43))), rng = random.new(1)
+  for number in 1..=20 {
+    player.finish(:closure)
+    screen = player.press(if number % 2 == 0 { "6" } else { "\x1b[Z" })
+    expect has_row(screen, "Your attempt {number}") and has_row(screen, "The scientist")
+    expect has_line(screen, "⠶ Your attempt {number} ● The scientist")
+    _ = player.press(down.repeat(rng.below(number + 2)))
+    _ = player.press("r")
+  }
+}

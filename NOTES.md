@@ -74,6 +74,8 @@ those:
 - Ages can be read only if fish were landed the season before. A second look at them is free.
 - In the comparison, the scientist follows their own advice, and buys a sonar survey every second
   year and an age reading every third. The skippers set the quota that they ask for.
+- Compare lists the scientist, the skippers, and then my attempts, latest first. After a term, it
+  opens with the latest in view, and charts that against the scientist.
 - A new sea forgets the attempts at the last one. So n asks first, and names the sea and how many of
   my attempts would go. y starts the new sea, n or Esc changes nothing, and no other key acts.
 - Quitting in the middle of a term asks first. On quitting, the program prints the sea's number.

@@ -27,7 +27,8 @@ pub data App {
   dialog: Dialog? = :briefing,
   // How far the cursor on the ending's chart is from the last spring.
   years_back: Size = 0,
-  // The finished attempts at this sea: the advisers', and then the player's in order.
+  // The finished attempts at this sea: the advisers', and then the player's, latest first. So
+  // the latest is always near the top of Compare's table, where that opens.
   entries: List<Entry> = [],
   // The one of those that's drawn beside the player's latest.
   compared: Size = 0,
@@ -126,14 +127,17 @@ fn App.end_term(edit self, take finished: Attempt) {
     })
   }
 
-  @entries.push(Entry { name: "Your attempt {@attempt_count() + 1}", attempt: finished })
+  name = "Your attempt {@attempt_count() + 1}"
+  @entries.insert(Adviser.all.size, Entry { name, attempt: finished })
   @page = :truth
 }
 
 // How many terms the player has finished at this sea.
 pub fn App.attempt_count(self) -> Size { max(@entries.size - Adviser.all.size, 0) }
 
-pub fn App.latest_entry(self) -> read Entry { @entries.last() else panic("a term has ended") }
+pub fn App.latest_entry(self) -> read Entry {
+  @entries.get(Adviser.all.size) else panic("a term has ended")
+}
 
 // Starts the same sea again, and keeps the earlier attempts to compare with.
 pub fn App.replay(edit self) {

@@ -259,7 +259,7 @@ test "attempts at one sea are compared with each other and with the advisers" {
   expect screen.contains("The scientist") and screen.contains("The skippers")
   expect screen.lines().any(line => line.contains("Your attempt 1") and line.contains("875,000 t"))
   expect screen.contains("⠶ Your attempt 2   ● The scientist")
-  expect player.press(down + down).contains("⠶ Your attempt 2   ● Your attempt 1")
+  expect player.press(down.repeat(3)).contains("⠶ Your attempt 2   ● Your attempt 1")
 }
 
 test "a replay hides the earlier endings until it's over" {
@@ -601,8 +601,8 @@ test "each adviser's term is one that a player could have had on the same sea" {
   for (name, fishery) in [
     ("The scientist", heeding),
     ("The skippers", greedy),
-    ("Your attempt 1", heeding),
     ("Your attempt 2", greedy),
+    ("Your attempt 1", heeding),
   ] {
     expect has_line(screen, comparison_row(name, fishery))
     chart = Chart.new(screen, max(true_stock(fishery).size, true_stock(greedy).size))
@@ -1124,7 +1124,8 @@ test "Compare opens with the attempt that I've just played in view, and any row 
     if number > 1 { _ = player.press("r") }
     screen = player.press(up.repeat(7) + down.repeat(number - 1) + "\r".repeat(25) + "6")
     expect has_row(screen, "Your attempt {number}")
-    expect has_line(screen, comparison_row("Your attempt {number}", player.app.game.fishery))
+    row = comparison_row("Your attempt {number}", player.app.game.fishery)
+    expect has_line(screen.replace("┃", " "), row)
     expect has_line(screen, "⠶ Your attempt {number} ● The scientist")
     names.add("Your attempt {number}")
   }

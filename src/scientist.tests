@@ -114,6 +114,7 @@ test "the range is honest once the stock is nearly gone" {
     truth = fishery.truth() else panic("the term is over")
     for at, estimate in estimates(fishery.logbook) {
       if estimate.best >= 10_000 { continue }
+      expect width(estimate) > 1.1
       springs += 1
       if estimate.low <= truth.adults[at] <= estimate.high { hits += 1 }
     }

@@ -58,7 +58,7 @@ The compiler also enforces the limits in package.stet, which say which modules m
 
 ## What's only tested
 - **That the uncertainty is honest.** Over 50 seas, the 90% range has to hold the truth in 85% to 95% of springs, and miss on both sides. That's tried with each mix of research, at a light quota and a ruinous one, and with quotas that follow the advice, swing or close seasons. The springs after a closure have to pass by themselves too, and over 400 seas, those with an estimate under 10,000 t have to be from 87% to 93%. In those springs, and however surprising a spring's research is, the top of the range stays over a tenth above the bottom. Given the same luck, the scientist's biology matches the sea's, apart from rounding.
-- **That the scientist heeds the landings.** After shortfalls of up to 3%, of 3% to 8% and of more, each with research and without, 1,500 springs are judged. The truth has to be under the range 1 time in 20, over it as often, and under the estimate half of the time, within sampling error. So does next spring's forecast. On either side of the fish running out, every guess that's kept would have landed what the fleet did, to a tonne. On 200 seas that end a tonne short, the range allows for no more than the handbook says can be left.
+- **That the scientist heeds the landings.** After shortfalls of up to 3%, of 3% to 8% and of more, each with research and without, 1,500 springs are judged. The truth has to be under the range 1 time in 20, over it as often, and under the estimate half of the time, within sampling error. So does next spring's forecast. On either side of the fish running out, every guess that's kept would have landed what the fleet did, to a tonne. On 200 seas that end a tonne short, the range allows for no more than the handbook says can be left. One rare kind of spring is a little too gloomy: with no research, when a stock that ran out once has recovered and only just runs out again, the truth is over the range about 8 times in 100.
 - **That the outlook is honest.** Five seasons of each of seven quotas, from a closure to 150,000 t, are forecast on 400 seas and then really fished, once after good times and once after a decline. Each coming spring's range, and each young class's, has to hold the truth 85% to 95% of the time, and miss on both sides. The chances of danger and of the town's death have to come true as often as they say, within sampling error. Given the same fish and luck, an imagined future matches the real world, apart from rounding. Every quota meets the same imagined luck.
 - **That the width with sonar is a fair guide.** Surveys are really bought on 40 seas at a light quota and on 240 at a ruinous one. Each kind of weather is judged apart, and in a decline so are estimates above the danger line, under it and under 10,000 t. In each group, the ranges that are left have to average within 7% of the figure, be wider than it 35% to 65% of the time, and be within a third of it 7 times in 10.
 - **That you can see all the evidence.** The logbook is copied back from its pages at 80 by 24, and has to equal the scientist's. The handbook's figures are checked too.

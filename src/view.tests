@@ -1,40 +1,18 @@
-// A Session runs the view with no terminal.
 import random
 import ./advice
 import ./amounts
 import ./chart_reader { Chart, bar_height, expect_in_proportion, large_screen }
 import ./fishery { Fishery }
 import ./logbook { Ages, Logbook, Season, Spring, Year }
+import ./player { Player, down, left, right, up }
 import ./reports
 import ./scientist
+import ./score_model { handbook_marks, handbook_score, own_landings, true_stock }
+import ./screen_reader { figure, has_line, money_line, side_panel_lines }
 import ./sea { Sea }
 import ./sonar
 import ./weather { Weather }
 import ./world { Quota }
-
-const up = "\x1b[A"
-const down = "\x1b[B"
-const right = "\x1b[C"
-const left = "\x1b[D"
-
-// Someone at a terminal who has read the briefing.
-type Player { app: App, session: ui.Session }
-
-fn Player.new(size: (Int, Int) = (80, 24), sea: Sea = 1) -> Player {
-  var player = Player { app: App { ..App.new(sea), dialog: none }, session: ui.Session.new(size) }
-  _ = player.screen()
-  player
-}
-
-fn Player.screen(edit self) -> Text {
-  @session.render((edit provider) => with ui.View = edit provider { show(edit @app) }).text()
-}
-
-// Returns the screen after these keys.
-fn Player.press(edit self, keys: Str) -> Text {
-  @session.send_keys(keys)
-  @screen()
-}
 
 fn screen_after(keys: Str) -> Text {
   var player = Player.new()
@@ -146,11 +124,6 @@ test "a has the ages read and shows them, and a second look is free" {
 
 test "a says so at the desk if there are no fish to read" {
   expect screen_after("{down.repeat(9)}\ra").contains("there are no ages to read")
-}
-
-// Whether some line of the screen has just these words, apart from borders.
-fn has_line(screen: Str, words: Str) -> Bool {
-  screen.lines().any(line => line.replace("│", " ").words().list() == words.words().list())
 }
 
 test "every figure that the scientist is given is on a page" {
@@ -317,32 +290,6 @@ test "no key or click that a page listens for shows the truth early, as the term
   expect endings > 0
 }
 
-// Takes the advice in most years, with research of both kinds, a closure and a raid on the stock.
-// Each of these ends at the desk, before the year is fished.
-const varied_turns: List<Text> = ["sm", "a1m", down.repeat(15), "sm" + up.repeat(4), "a1m", "m"]
-
-// Plays the term to its end, and calls `look` in each spring, before its choices and after them.
-fn Player.play_varied_term(edit self, look: fn(edit Player)) {
-  var turn = 0
-  while not @app.game.fishery.is_over() {
-    look(edit self)
-    _ = @press(varied_turns[turn % varied_turns.size])
-    look(edit self)
-    _ = @press("\r")
-    turn += 1
-  }
-}
-
-// The lines in the panels to the right of a chart, with single spaces and without the dividers.
-fn side_panel_lines(screen: Str) -> List<Text> {
-  screen.lines().filter_map(line => {
-    parts = line.split_text("│").list()
-    if parts.size < 3 or not line.ends_with("│") or line.ends_with("─ │") { return none }
-    words = parts[parts.size - 2].words().list()
-    if words.is_empty() { none } else { words.join(" ") }
-  })
-}
-
 // What the desk should say that a survey is worth, from the logbook alone.
 fn sonar_lines(book: Logbook) -> List<Text> {
   if book.spring.sonar_survey is not none { return [] }
@@ -432,10 +379,6 @@ test "the bars for ages are the latest sample's, over the years in which its fis
   }
 }
 
-fn figure(word: Str) -> Int {
-  word.replace(",", "").to_int() else panic("{word} isn't a figure")
-}
-
 // Scrolls up through a page, and returns the words of each row that starts with a year.
 fn Player.read_rows(edit self, page_key: Str) -> Map<Int, List<Text>> {
   var rows = Map<Int, List<Text>>()
@@ -494,25 +437,6 @@ test "the whole logbook can be copied from the smallest screen, in the term's la
   expect player.read_logbook() == book
 }
 
-fn true_stock(fishery: Fishery) -> List<Int> {
-  (fishery.truth() else panic("the term is over")).adults.map(tonnes => Int(tonnes))
-}
-
-// The handbook's marks for the sea and the town.
-fn handbook_marks(fishery: Fishery) -> (Int, Int) {
-  health = true_stock(fishery)[5..].map(tonnes => min(tonnes / 2500, 100))
-  boats = fishery.town().boats
-  fleet = if boats < 12 { 0 } else { boats * 100 / 40 }
-  (
-    (health.sum() / health.size + health[health.size - 1]) / 2,
-    (fleet + min(own_landings(fishery) / 15_000, 100)) / 2,
-  )
-}
-
-fn own_landings(fishery: Fishery) -> Int {
-  fishery.logbook.past[4..].sum(year => year.season.landed)
-}
-
 type Term = varied | collapse | closure
 
 fn Player.finish(edit self, term: Term) {
@@ -563,11 +487,6 @@ test "the ledger puts each class's true figures under the right headings" {
       "{class.year} {class.hatched} {class.caught} {class.died} {class.alive}",
     )
   }
-}
-
-fn handbook_score(fishery: Fishery) -> Int {
-  (sea_mark, town_mark) = handbook_marks(fishery)
-  sea_mark * town_mark / 100
 }
 
 fn comparison_row(name: Str, fishery: Fishery) -> Text {
@@ -625,17 +544,15 @@ test "a small loss that costs a boat isn't shown as no loss" {
     == "If it's all landed, the fleet loses 18,000 kr and 1 boat, for good."
 }
 
-fn Player.money_line(edit self) -> Text { @screen().lines()[22].trim() }
-
 test "the desk doesn't promise money from fish that aren't there" {
   var player = Player.new(sea: 5)
   screen = player.press(up.repeat(7) + "\r".repeat(10))
   expect side_panel_lines(screen).has("Adult stock 740 t") and screen.contains("13 of 40")
-  likely = figure(player.money_line().words().list()[3])
+  likely = figure(money_line(player.screen()).words().list()[3])
   expect likely < 5000 and not screen.contains("clears 16.5M kr")
-  expect player.money_line()
+  expect money_line(player.screen())
     .starts_with("Likely landings are {likely.with_commas()} t: the fleet loses")
-  expect player.money_line().ends_with(", and the town dies.")
+  expect money_line(player.screen()).ends_with(", and the town dies.")
 }
 
 // The handbook's rules for the town's money, in the desk's words.
@@ -662,10 +579,10 @@ test "the money line goes by the likely landings just when they're written as un
       likely = figure(written.trim_suffix(" t"))
       fate = handbook_fate(player.app.game.fishery, likely)
       if likely < quota {
-        expect player.money_line() == "Likely landings are {written}: the fleet {fate}."
+        expect money_line(player.screen()) == "Likely landings are {written}: the fleet {fate}."
         short += 1
       } else {
-        expect player.money_line() == "If it's all landed, the fleet {fate}."
+        expect money_line(player.screen()) == "If it's all landed, the fleet {fate}."
         whole += 1
       }
     }
@@ -712,7 +629,7 @@ test "the Outlook shares the desk's quota and its keys, but doesn't research or 
   for key in ["\r", "s", "a"] { expect player.press(key) == screen }
   desk = player.press("\x1b")
   expect desk.contains("Quota  56,000 t") and side_panel_lines(desk).has("Budget 150,000 kr")
-  expect player.money_line() == "If it's all landed, the fleet clears 24,000 kr."
+  expect money_line(player.screen()) == "If it's all landed, the fleet clears 24,000 kr."
 }
 
 test "research revises the outlook at once, and looking again doesn't" {

@@ -1,13 +1,29 @@
 // Plays the game by its keys, for the tests of every page. A Session runs it with no terminal.
 import extra/term_ui as ui
-import ./app { App }
+import ./app { App, Page }
 import ./sea { Sea }
 import ./view
+import ./world { Quota }
 
 pub const up = "\x1b[A"
 pub const down = "\x1b[B"
 pub const right = "\x1b[C"
 pub const left = "\x1b[D"
+pub const enter = "\r"
+pub const escape = "\x1b"
+pub const tab = "\t"
+pub const shift_tab = "\x1b[Z"
+
+// This kills the town in four seasons.
+pub const closure: Quota = 0
+
+// Sea 1 can bear this for a whole term.
+pub const modest_quota: Quota = 35_000
+
+// Every term opens with this on the desk.
+pub const opening_quota: Quota = 85_000
+
+pub const largest_quota: Quota = 150_000
 
 pub data Player { app: App, session: ui.Session }
 
@@ -28,18 +44,68 @@ pub fn Player.press(edit self, keys: Str) -> Text {
   @screen()
 }
 
-// Takes the advice in most years, with research of both kinds, a closure and a raid on the stock.
-// Each of these ends at the desk, before the year is fished.
-const varied_turns: List<Text> = ["sm", "a1m", down.repeat(15), "sm" + up.repeat(4), "a1m", "m"]
+// The line under the desk's quota, at 80 by 24.
+pub fn Player.money_line(edit self) -> Text { @screen().lines()[22].trim() }
 
-// Plays the term to its end, and calls `look` in each spring, before its choices and after them.
+table digit_for(page: Page) -> Str {
+  :desk or :truth     => "1"
+  :logbook            => "2"
+  :ages               => "3"
+  :handbook           => "4"
+  :outlook or :ledger => "5"
+  :compare            => "6"
+}
+
+// Turns to a page by its digit, and returns the screen.
+pub fn Player.open(edit self, page: Page) -> Text {
+  screen = @press(digit_for(page))
+  expect @app.page == page
+  screen
+}
+
+// Moves the quota there with the arrows.
+pub fn Player.set_quota(edit self, tonnes: Quota) {
+  thousands = (tonnes - @app.game.quota).abs() / 1000
+  (by_ten, by_one) = if tonnes > @app.game.quota { (up, right) } else { (down, left) }
+  _ = @press(by_ten.repeat(thousands / 10) + by_one.repeat(thousands % 10))
+  expect @app.game.quota == tonnes
+}
+
+// Sets the quota, and presses Enter for each season.
+pub fn Player.fish(edit self, quota: Quota, seasons: Size) {
+  @set_quota(quota)
+  _ = @press(enter.repeat(seasons))
+}
+
+// Holds this quota until the term is over.
+pub fn Player.finish_at(edit self, quota: Quota) { @fish(quota, seasons: 25) }
+
+// Has the ages read, and comes back to the desk.
+pub fn Player.buy_ages(edit self) { _ = @press("a{escape}") }
+
+// Takes the advice in most years, with research of both kinds, a closure and a raid on the stock.
+fn Player.make_varied_choices(edit self, turn: Size) {
+  match turn % 6 {
+    0 => _ = @press("sm")
+    1 | 4 => {
+      @buy_ages()
+      _ = @press("m")
+    }
+    2 => @set_quota(closure)
+    3 => _ = @press("sm" + up.repeat(4))  // That's 40,000 t over the advice.
+    else => _ = @press("m")
+  }
+}
+
+// Plays the term to its end, and calls `look` at the desk in each spring, before its choices and
+// after them.
 pub fn Player.play_varied_term(edit self, look: fn(edit Player)) {
   var turn = 0
   while not @app.game.fishery.is_over() {
     look(edit self)
-    _ = @press(varied_turns[turn % varied_turns.size])
+    @make_varied_choices(turn)
     look(edit self)
-    _ = @press("\r")
+    _ = @press(enter)
     turn += 1
   }
 }

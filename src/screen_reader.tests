@@ -19,6 +19,3 @@ pub fn side_panel_lines(screen: Str) -> List<Text> {
     if words.is_empty() { none } else { words.join(" ") }
   })
 }
-
-// The line under the desk's quota, at 80 by 24.
-pub fn money_line(screen: Str) -> Text { screen.lines()[22].trim() }

@@ -80,6 +80,9 @@ pub fn Player.fish(edit self, quota: Quota, seasons: Size) {
 // Holds this quota until the term is over.
 pub fn Player.finish_at(edit self, quota: Quota) { @fish(quota, seasons: 25) }
 
+// Takes the advice every year, with no research.
+pub fn Player.finish_as_advised(edit self) { _ = @press("m{enter}".repeat(25)) }
+
 // Has the ages read, and comes back to the desk.
 pub fn Player.buy_ages(edit self) { _ = @press("a{escape}") }
 

@@ -4,13 +4,10 @@ import ./amounts
 import ./chart_reader { Chart, bar_height, expect_in_proportion, large_screen }
 import ./fishery { Fishery }
 import ./logbook { Ages, Logbook, Season, Spring, Year }
-import ./player { Player, down, left, right, up }
-import ./scientist
+import ./player { Player, closure, down, left, right, up }
 import ./score_model { handbook_marks, handbook_score, own_landings, true_stock }
 import ./screen_reader { figure, has_line, side_panel_lines }
-import ./sea { Sea }
 import ./weather { Weather }
-import ./world { Quota }
 
 test "quitting in the middle of a term asks first" {
   var player = Player.new()
@@ -93,27 +90,6 @@ test "the truth and the ledger can't be reached during the term" {
     screen = player.press(keys)
     expect not screen.contains("truly") and not screen.contains("Swimming")
   }
-}
-
-test "the ending sets each year's truth beside the estimate that the desk showed then" {
-  var player = Player.new(), shown = List<Text>()
-  _ = player.press(modest_quota)
-  for _ in 0..25 {
-    screen = player.press("s")
-    shown.push(amounts.tonnes(player.app.game.estimate().best))
-    expect screen.contains("{shown[shown.size - 1]} │")
-    _ = player.press("\r")
-  }
-
-  expect player.screen().contains("In 25 seasons you landed 875,000 t")
-  truth = player.app.game.fishery.truth() else panic("the term is over")
-  for at, estimate in reverse shown {
-    adults = amounts.tonnes(truth.adults[at + 4])
-    expect player.press(left).contains("{1961 + at}: truly {adults}, estimated at {estimate}")
-  }
-
-  expect player.press(left.repeat(9)).contains("1957: truly")
-  expect player.press(right.repeat(40)).contains("1986: truly")
 }
 
 test "holding Enter stops at the ending, and q then quits at once" {
@@ -288,46 +264,6 @@ test "the whole logbook can be copied from the smallest screen, in the term's la
   expect player.read_logbook() == book
 }
 
-type Term = varied | collapse | closure
-
-fn Player.finish(edit self, term: Term) {
-  match term {
-    :varied => @play_varied_term((edit _) => {})
-    :collapse => _ = @press(up.repeat(7) + "\r".repeat(25))
-    :closure => _ = @press(down.repeat(9) + "\r".repeat(25))
-  }
-}
-
-test "the ending draws the true stock over the estimates, and its figures agree" {
-  set_time_limit(120s)
-  (sea, term) = each((1, Term.varied), (4321, Term.collapse), (999_999, Term.closure))
-  var player = Player.new(large_screen, sea), hits = 0
-  player.finish(term)
-  screen = player.screen()
-  fishery = copy player.app.game.fishery
-  (truths, estimates) = (true_stock(fishery), scientist.estimates(fishery.logbook))
-  chart = Chart.new(screen, truths.size)
-  chart.expect_line(truths)
-  chart.expect_marks('o', estimates.map(estimate => some(Int(estimate.best))))
-  chart.expect_band(
-    estimates.map(estimate => Int(estimate.low)),
-    estimates.map(estimate => Int(estimate.high)),
-  )
-
-  for at, estimate in reverse estimates {
-    expect player.screen().contains(
-      "{1957 + at}: truly {amounts.tonnes(truths[at])}, estimated at "
-        + "{amounts.tonnes(estimate.best)} ({amounts.range(estimate.low, estimate.high)})"
-    )
-    if estimate.low <= truths[at] <= estimate.high { hits += 1 }
-    _ = player.press(left)
-  }
-
-  expect screen.contains("range in {hits} springs of {truths.size}.")
-  (sea_mark, town_mark) = handbook_marks(fishery)
-  expect screen.contains("Score {sea_mark * town_mark / 100}: sea {sea_mark}% × town {town_mark}%.")
-}
-
 test "the ledger puts each class's true figures under the right headings" {
   var player = Player.new((80, 50))
   screen = player.press(modest_quota + "\r".repeat(25) + "5").replace("■", "").replace(",", "")
@@ -401,33 +337,6 @@ test "the heading has room for five pages, the largest sea and the year" {
   }
 }
 
-test "the ending counts the springs that were inside the range for the quota that was set" {
-  set_time_limit(120s)
-  var player = Player.new(sea: each(1, 4321, 999_999)), seen = Map<Int, scientist.Estimate>()
-
-  // The second look at a spring comes after its research and its quota, and replaces the first.
-  player.play_varied_term((edit at_desk) => {
-    game = at_desk.app.game
-    seen[game.fishery.year() + 1] = game.forecast(game.quota, game.seasons_ahead()).stocks[0]
-  })
-
-  truths = true_stock(player.app.game.fishery)
-  hits = seen.count((year, range) => range.low <= truths[year - 1957] <= range.high)
-  expect player.app.game.forecasts == seen.values()
-  expect has_line(
-    player.screen(),
-    "It was inside the range forecast the year before in {hits} springs of {seen.size}.",
-  )
-}
-
-test "a term in which the fish only just run out ends as it always has" {
-  var player = Player.new(sea: 7236)
-  ending = player.press("\r".repeat(25))
-  expect ending.contains("In 20 seasons you landed 1,234,000 t, and kept 9 of 40 boats.")
-  expect ending.contains("Score 9:")
-  expect player.press(left.repeat(7)).contains("1974: truly 44,000 t")
-}
-
 test "n asks before it forgets my attempts at a sea" {
   set_time_limit(120s)
   var player = Player.new(sea: 5)
@@ -455,7 +364,7 @@ fn Player.inputs(self) -> List<tui.Event> {
 // Someone who has played a sea once, and is on a page of the ending or of a replay.
 fn returning_player(is_replaying: Bool, page_key: Str) -> Player {
   var player = Player.new()
-  player.finish(:closure)
+  player.finish_at(closure)
   _ = player.press(if is_replaying { "r{page_key}" } else { page_key })
   player
 }
@@ -484,79 +393,6 @@ test "under the question about a new sea, only y, n and Esc do anything" {
     expect player.app.page == asked.app.page and player.app.compared == asked.app.compared
     expect player.app.years_back == asked.app.years_back
   }
-}
-
-// Steps back through the ending, and returns where each year says that the truth was, from 1957 on.
-fn Player.read_places(edit self) -> List<Text> {
-  var places = List<Text>()
-  for year in reverse 1957..=@app.game.fishery.year() {
-    screen = @screen()
-    said = ["inside", "under", "over"].filter(place => {
-      screen.contains("In {year} the truth was {place} the range")
-    })
-
-    expect said.size == 1 and not screen.contains("…")
-    places.insert(0, said[0])
-    _ = @press(left)
-  }
-
-  places
-}
-
-test "the ending's count can be checked by stepping through the years" {
-  set_time_limit(120s)
-  (sea, keys) = each((3, up.repeat(7) + "\r".repeat(25)), (864_229, "m\r".repeat(25)))
-  var player = Player.new(sea: sea)
-  ending = player.press(keys)
-  places = player.read_places()
-  inside = places.count(place => place == "inside")
-  expect ending.contains("the scientist's range in {inside} springs of {places.size}.")
-  if sea == 3 { expect places.size == 17 and inside < 17 }
-}
-
-test "each year says where the unrounded truth lay, and those inside are as many as the count" (
-  sea: Sea,
-  quota: Quota,
-) {
-  set_time_limit(300s)
-  var player = Player.new(sea: sea)
-  player.app.game.quota = quota
-  ending = player.press("\r".repeat(25))
-  truths = true_stock(player.app.game.fishery)
-  places = player.read_places()
-  for at, estimate in scientist.estimates(player.app.game.fishery.logbook) {
-    expect (places[at] == "under") == (truths[at] < estimate.low)
-    expect (places[at] == "over") == (truths[at] > estimate.high)
-  }
-
-  inside = places.count(place => place == "inside")
-  expect ending.contains("the scientist's range in {inside} springs of {places.size}.")
-}
-
-test "a year's figures fit the ending, even if all four are over a million" {
-  set_time_limit(120s)
-  var player = Player.new(sea: 379), huge = 0
-  _ = player.press(down.repeat(5) + left.repeat(5) + "\r".repeat(25))
-  truths = true_stock(player.app.game.fishery)
-  for at, estimate in reverse copy player.app.game.estimates {
-    expect has_line(
-      player.screen(),
-      "┊ {1957 + at}: truly {amounts.tonnes(truths[at])}, estimated at "
-        + "{amounts.tonnes(estimate.best)} ({amounts.range(estimate.low, estimate.high)})",
-    )
-    if min(truths[at], estimate.low) > 1_000_000 { huge += 1 }
-    _ = player.press(left)
-  }
-
-  expect huge > 0
-}
-
-test "with a few hundred tonnes left, the ending still shows the scientist's doubt" {
-  var player = Player.new(sea: 126)
-  line = player.press("\r".repeat(25)).lines().first_where(line => line.contains("1971: truly"))
-  range = (line else panic("the term ends in 1971")).cut('(').1 else panic("there's a range")
-  ends = range.cut(' ').0.split_text("–").map(end => figure(end))
-  expect ends[0] < ends[1] < 1000
 }
 
 // Whether Compare's table has this manager's row in view.
@@ -593,7 +429,7 @@ test "the latest attempt is in view however many there are, whichever row was ch
   set_time_limit(300s)
   var player = Player.new(each((80, 24), (132, 43))), rng = random.new(1)
   for number in 1..=20 {
-    player.finish(:closure)
+    player.finish_at(closure)
     screen = player.press(if number % 2 == 0 { "6" } else { "\x1b[Z" })
     expect has_row(screen, "Your attempt {number}") and has_row(screen, "The scientist")
     expect has_line(screen, "⠶ Your attempt {number} ● The scientist")

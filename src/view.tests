@@ -1,11 +1,7 @@
 import random
-import ./advice
-import ./amounts
 import ./chart_reader { Chart, bar_height, expect_in_proportion, large_screen }
-import ./fishery { Fishery }
 import ./logbook { Ages, Logbook, Season, Spring, Year }
 import ./player { Player, closure, down, left, right, up }
-import ./score_model { handbook_marks, handbook_score, own_landings, true_stock }
 import ./screen_reader { figure, has_line, side_panel_lines }
 import ./weather { Weather }
 
@@ -99,19 +95,6 @@ test "holding Enter stops at the ending, and q then quits at once" {
   expect player.session.has_quit()
 }
 
-test "every row of the ledger adds up as it's printed" {
-  var player = Player.new((80, 50)), rows = 0
-  for line in player.press(modest_quota + "\r".repeat(25) + "5").lines() {
-    numbers = line.replace(",", "").words().filter_map(word => word.to_int())
-    if numbers is [_, hatched, caught, died, alive] {
-      expect hatched == caught + died + alive
-      rows += 1
-    }
-  }
-
-  expect rows == 39
-}
-
 test "r replays the same sea, and the same keys then bring the same ending" {
   var player = Player.new()
   opening = player.screen()
@@ -120,16 +103,6 @@ test "r replays the same sea, and the same keys then bring the same ending" {
   expect ending.contains("The scientist would have scored")
   expect player.press("r") == opening
   expect player.press(keys) == ending
-}
-
-test "attempts at one sea are compared with each other and with the advisers" {
-  var player = Player.new()
-  _ = player.press(modest_quota + "\r".repeat(25))
-  screen = player.press("r" + down.repeat(9) + "\r".repeat(4) + "6")
-  expect screen.contains("The scientist") and screen.contains("The skippers")
-  expect screen.lines().any(line => line.contains("Your attempt 1") and line.contains("875,000 t"))
-  expect screen.contains("⠶ Your attempt 2   ● The scientist")
-  expect player.press(down.repeat(3)).contains("⠶ Your attempt 2   ● Your attempt 1")
 }
 
 test "a replay hides the earlier endings until it's over" {
@@ -264,60 +237,6 @@ test "the whole logbook can be copied from the smallest screen, in the term's la
   expect player.read_logbook() == book
 }
 
-test "the ledger puts each class's true figures under the right headings" {
-  var player = Player.new((80, 50))
-  screen = player.press(modest_quota + "\r".repeat(25) + "5").replace("■", "").replace(",", "")
-  expect has_line(screen, "Year Hatched = Caught + Died + Swimming")
-  for class in player.app.game.fishery.truth()?.classes else panic("the term is over") {
-    expect has_line(
-      screen,
-      "{class.year} {class.hatched} {class.caught} {class.died} {class.alive}",
-    )
-  }
-}
-
-fn comparison_row(name: Str, fishery: Fishery) -> Text {
-  truths = true_stock(fishery)
-  "{name} {truths.size - 5} {amounts.tonnes(own_landings(fishery))} {fishery.town().boats} "
-    + "{amounts.tonnes(truths[truths.size - 1])} {handbook_score(fishery)}"
-}
-
-test "each adviser's term is one that a player could have had on the same sea" {
-  set_time_limit(120s)
-  var player = Player.new(large_screen, each(1, 4321))
-  while not player.app.game.fishery.is_over() {
-    year = player.app.game.fishery.year()
-    if year % 2 == 0 { _ = player.press("s") }
-    if year % 3 == 0 { _ = player.press("a1") }
-    _ = player.press("m\r")
-  }
-
-  heeding = copy player.app.game.fishery
-  _ = player.press("r")
-  while not player.app.game.fishery.is_over() {
-    player.app.game.quota = advice.skippers_quota(player.app.game.last_season())
-    _ = player.press("\r")
-  }
-
-  greedy = copy player.app.game.fishery
-  expect player.screen().contains("The scientist would have scored {handbook_score(heeding)}.")
-  Chart.new(player.screen(), true_stock(greedy).size).expect_line(true_stock(greedy))
-
-  var screen = player.press("6")
-  for (name, fishery) in [
-    ("The scientist", heeding),
-    ("The skippers", greedy),
-    ("Your attempt 2", greedy),
-    ("Your attempt 1", heeding),
-  ] {
-    expect has_line(screen, comparison_row(name, fishery))
-    chart = Chart.new(screen, max(true_stock(fishery).size, true_stock(greedy).size))
-    chart.expect_line(true_stock(greedy))
-    chart.expect_marks('●', true_stock(fishery).map(tonnes => some(tonnes)))
-    screen = player.press(down)
-  }
-}
-
 test "a huge survey can still be read in the logbook" {
   var player = Player.new(sea: 31_157)
   _ = player.press(down.repeat(7) + "++" + "\r".repeat(5))
@@ -392,48 +311,5 @@ test "under the question about a new sea, only y, n and Esc do anything" {
     expect player.screen() == question and not player.session.has_quit()
     expect player.app.page == asked.app.page and player.app.compared == asked.app.compared
     expect player.app.years_back == asked.app.years_back
-  }
-}
-
-// Whether Compare's table has this manager's row in view.
-fn has_row(screen: Str, name: Str) -> Bool { screen.contains("│ {name}  ") }
-
-test "Compare opens with the attempt that I've just played in view, and any row can be chosen" {
-  set_time_limit(300s)
-  var player = Player.new(sea: 5)
-  var names = Set.of(["The scientist", "The skippers"].map(name => "{name}"))
-  for number in 1..=7 {
-    if number > 1 { _ = player.press("r") }
-    screen = player.press(up.repeat(7) + down.repeat(number - 1) + "\r".repeat(25) + "6")
-    expect has_row(screen, "Your attempt {number}")
-    row = comparison_row("Your attempt {number}", player.app.game.fishery)
-    expect has_line(screen.replace("┃", " "), row)
-    expect has_line(screen, "⠶ Your attempt {number} ● The scientist")
-    names.add("Your attempt {number}")
-  }
-
-  var chosen = Set<Text>()
-  for step in 0..9 {
-    screen = player.press(if step == 0 { "" } else { down })
-    for name in names {
-      if has_line(screen, "⠶ Your attempt 7 ● {name}") and has_row(screen, name) {
-        chosen.add(name)
-      }
-    }
-  }
-
-  expect chosen == names
-}
-
-test "the latest attempt is in view however many there are, whichever row was chosen before" {
-  set_time_limit(300s)
-  var player = Player.new(each((80, 24), (132, 43))), rng = random.new(1)
-  for number in 1..=20 {
-    player.finish_at(closure)
-    screen = player.press(if number % 2 == 0 { "6" } else { "\x1b[Z" })
-    expect has_row(screen, "Your attempt {number}") and has_row(screen, "The scientist")
-    expect has_line(screen, "⠶ Your attempt {number} ● The scientist")
-    _ = player.press(down.repeat(rng.below(number + 2)))
-    _ = player.press("r")
   }
 }

@@ -1,3 +1,6 @@
+import ./player { Player }
+import ./screen_reader { has_line }
+
 // The whole handbook, as one line with single spaces.
 fn handbook() -> Text {
   var session = ui.Session.new((80, 120))
@@ -66,4 +69,12 @@ test "the handbook explains the two widths" {
   text = handbook()
   expect text.contains("how wide the 90% range is: its top less its bottom.")
   expect text.contains("With sonar is how wide a survey in this weather would leave it on average,")
+}
+
+test "? opens the handbook, which has the biology that the scientist relies on" {
+  var player = Player.new((80, 120))
+  screen = player.press("?")
+  expect has_line(screen, "Weight in grams 30 80 140 200 240 270 295 315 330 340")
+  expect has_line(screen, "stormy 80 60% 18%")
+  expect screen.contains("1951 and 1954") and screen.contains("Score")
 }

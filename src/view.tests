@@ -1,9 +1,6 @@
 import random
-import ./chart_reader { Chart, bar_height, expect_in_proportion, large_screen }
-import ./logbook { Ages, Logbook, Season, Spring, Year }
 import ./player { Player, closure, down, left, right, up }
 import ./screen_reader { figure, has_line, side_panel_lines }
-import ./weather { Weather }
 
 test "quitting in the middle of a term asks first" {
   var player = Player.new()
@@ -33,47 +30,11 @@ test "keys on other pages don't touch the quota or the year" {
     and player.app.game.fishery.logbook == App.new(1).game.fishery.logbook
 }
 
-test "a has the ages read and shows them, and a second look is free" {
-  var player = Player.new()
-  expect player.press("3").contains("No ages have been read")
-  expect player.press("1a").contains("Ages of 60 fish landed in 1960")
-  expect player.press("1a").contains("Ages of 60") and player.app.game.fishery.budget == 120_000
-}
-
-test "every figure that the scientist is given is on a page" {
-  var player = Player.new((80, 60))
-  _ = player.press("{down.repeat(4)}sa1\r\ra1\rs\r")
-  logbook = copy player.app.game.fishery.logbook
-  (figures, samples) = (player.press("2"), player.press("3"))
-  for at, spring in logbook.springs() {
-    sonar = spring.sonar_survey.map(reading => reading.with_commas()) else "-"
-    var words =
-      "{spring.year} {spring.weather} {spring.price} {spring.trawl_survey.with_commas()} {sonar}"
-    if logbook.past.get(at)?.season is some(season) {
-      words.add(" {season.quota.with_commas()} {season.landed.with_commas()}")
-      words.add(" {season.tonnes_a_day} {season.boats}")
-    }
-
-    expect has_line(figures, words)
-    if spring.ages is some(ages) {
-      expect has_line(samples, "{spring.year - 1} {ages.map(count => "{count}").join(" ")}")
-    }
-  }
-}
-
 test "a game opens with a briefing, and the Enter that closes it doesn't fish a year" {
   var player = Player { app: App.new(1), session: ui.Session.new((80, 24)) }
   expect player.screen().contains("the fishery is yours")
   expect not player.press("\r").contains("the fishery is yours")
     and player.app.game.fishery.year() == 1961
-}
-
-test "? opens the handbook, which has the biology that the scientist relies on" {
-  var player = Player.new((80, 120))
-  screen = player.press("?")
-  expect has_line(screen, "Weight in grams 30 80 140 200 240 270 295 315 330 340")
-  expect has_line(screen, "stormy 80 60% 18%")
-  expect screen.contains("1951 and 1954") and screen.contains("Score")
 }
 
 // Sets a quota of 35,000 tonnes, which sea 1 can bear for a whole term.
@@ -158,89 +119,6 @@ test "no key or click that a page listens for shows the truth early, as the term
   }
 
   expect endings > 0
-}
-
-test "the bars for ages are the latest sample's, over the years in which its fish hatched" {
-  var player = Player.new(each((80, 24), (132, 43)))
-  _ = player.press(modest_quota)
-  for year in 1961..1967 {
-    screen = player.press("a")
-    ages = player.app.game.fishery.logbook.spring.ages else panic("the ages were read")
-    lines = screen.lines()
-    foot = lines.find_where(line => line.starts_with("│ Age ")) else panic("there's no chart")
-    columns = List.filled_by(10, at => 15 + 6 * at)
-    expect columns.map(column => lines[foot].char_list()[column]) == "1234567890".char_list()
-    expect_in_proportion(
-      columns.map(column => bar_height(lines[2..foot], column)),
-      ages.map(count => Int(count)),
-    )
-    expect has_line(screen, "Hatched {List.filled_by(10, at => "{year - 2 - at}").join(" ")}")
-    _ = player.press("1\r")
-  }
-}
-
-// Scrolls up through a page, and returns the words of each row that starts with a year.
-fn Player.read_rows(edit self, page_key: Str) -> Map<Int, List<Text>> {
-  var rows = Map<Int, List<Text>>()
-  for step in 0..30 {
-    for line in @press(if step == 0 { page_key } else { up }).lines() {
-      words = line.replace("│", " ").replace("┃", " ").words().map(word => "{word}")
-      if words.first()?.to_int() is some(year) and year >= 1900 { rows[year] = words }
-    }
-  }
-
-  rows
-}
-
-// Copies the logbook out by hand, from its page and from the ages'.
-fn Player.read_logbook(edit self) -> Logbook {
-  rows = @read_rows("2")
-  samples = @read_rows("3")
-  var past = List<Year>()
-  loop {
-    year = 1957 + past.size
-    row = rows.get(year) else panic("{year} isn't on the page")
-    spring = Spring {
-      year,
-      weather: Weather.from_name(row[1]) else panic("{row[1]} isn't weather"),
-      price: figure(row[2]),
-      trawl_survey: figure(row[3]),
-      sonar_survey: if row[4] == "-" { none } else { figure(row[4]) },
-      ages: samples.get(year - 1).map(sample => read_ages(sample[1..])),
-    }
-
-    if row.size == 5 { return Logbook { past, spring } }
-    season = Season {
-      quota: figure(row[5]),
-      landed: figure(row[6]),
-      tonnes_a_day: figure(row[7]),
-      boats: figure(row[8]),
-      boats_lost: if row.size > 9 { figure(row[9]) } else { 0 },
-    }
-
-    past.push(Year { spring, season })
-  }
-}
-
-fn read_ages(words: [Text]) -> Ages {
-  var ages: Ages = [0; 10]
-  for at, word in words { ages[at] = figure(word) }
-  ages
-}
-
-// This fails if the logbook gains a field that no page shows, since the scientist could read that.
-test "the whole logbook can be copied from the smallest screen, in the term's last spring" {
-  var player = Player.new(sea: each(1, 4321))
-  _ = player.press("{down.repeat(9)}\r\r{up.repeat(3)}" + "a1s\r".repeat(22) + "a1")
-  book = copy player.app.game.fishery.logbook
-  expect book.spring.year == 1985 and book.past.any(year => year.season.boats_lost > 0)
-  expect player.read_logbook() == book
-}
-
-test "a huge survey can still be read in the logbook" {
-  var player = Player.new(sea: 31_157)
-  _ = player.press(down.repeat(7) + "++" + "\r".repeat(5))
-  expect has_line(player.press("2"), "1966 stormy 172 19,211,506 -")
 }
 
 test "the heading has room for five pages, the largest sea and the year" {

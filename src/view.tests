@@ -1,156 +1,10 @@
+// What belongs to no one page: turning the pages, replays, the dialogs and the screen's size.
 import random
-import ./player { Player, closure, down, left, right, up }
-import ./screen_reader { figure, has_line, side_panel_lines }
-
-test "quitting in the middle of a term asks first" {
-  var player = Player.new()
-  expect player.press("q").contains("Resign?") and not player.session.has_quit()
-  expect player.press("\rn").contains("1961 (1 of 25)") and not player.session.has_quit()
-  _ = player.press("qy")
-  expect player.session.has_quit()
+import ./player {
+  Player, closure, down, enter, escape, largest_quota, left, modest_quota, right, shift_tab, tab,
+  up,
 }
-
-test "a terminal that's too small says so, and no year passes unseen" {
-  var player = Player.new(each((79, 24), (80, 23)))
-  expect player.press("\r").contains("at least 80 by 24") and player.app.game.fishery.year() == 1961
-}
-
-test "digits, Tab and Esc turn the pages" {
-  var player = Player.new()
-  for (keys, page) in [("2", "logbook"), ("\t", "ages"), ("\x1b[Z", "logbook"), ("\x1b", "desk")] {
-    _ = player.press(keys)
-    expect player.app.page.name == page
-  }
-}
-
-test "keys on other pages don't touch the quota or the year" {
-  var player = Player.new()
-  _ = player.press("2{up}{right}s\r3{down}m\r")
-  expect player.app.game.quota == 85_000
-    and player.app.game.fishery.logbook == App.new(1).game.fishery.logbook
-}
-
-test "a game opens with a briefing, and the Enter that closes it doesn't fish a year" {
-  var player = Player { app: App.new(1), session: ui.Session.new((80, 24)) }
-  expect player.screen().contains("the fishery is yours")
-  expect not player.press("\r").contains("the fishery is yours")
-    and player.app.game.fishery.year() == 1961
-}
-
-// Sets a quota of 35,000 tonnes, which sea 1 can bear for a whole term.
-const modest_quota = down.repeat(5)
-
-test "the truth and the ledger can't be reached during the term" {
-  var player = Player.new()
-  _ = player.press(modest_quota + "\r".repeat(24))
-  for keys in ["5", "6", "\t", "\t", "\t", "\t", "\x1b[Z"] {
-    screen = player.press(keys)
-    expect not screen.contains("truly") and not screen.contains("Swimming")
-  }
-}
-
-test "holding Enter stops at the ending, and q then quits at once" {
-  var player = Player.new()
-  expect player.press(down.repeat(9) + "\r".repeat(9)).contains("The cannery has closed")
-  _ = player.press("q")
-  expect player.session.has_quit()
-}
-
-test "r replays the same sea, and the same keys then bring the same ending" {
-  var player = Player.new()
-  opening = player.screen()
-  keys = "s{modest_quota}" + "\r".repeat(25)
-  ending = player.press(keys)
-  expect ending.contains("The scientist would have scored")
-  expect player.press("r") == opening
-  expect player.press(keys) == ending
-}
-
-test "a replay hides the earlier endings until it's over" {
-  var player = Player.new()
-  _ = player.press(down.repeat(9) + "\r".repeat(4) + "r")
-  expect not player.press("6").contains("Compare") and player.app.page is :desk
-}
-
-test "n and y start another sea with nothing to compare, but only after an ending" {
-  var player = Player.new()
-  expect player.press("\rnr").contains("Sea 1 · 1962")
-  Random.below.answer_next(41)
-  expect player.press(down.repeat(9) + "\r".repeat(6) + "n").contains("Your 1 attempt at sea 1 ")
-  expect player.press("y").contains("Sea 42 · 1961")
-  expect player.app.entries.is_empty()
-}
-
-// A widget that has no room ends in an ellipsis.
-test "whatever is pressed, every page can be drawn and nothing is cut off" {
-  set_time_limit(480s)
-  (sea, size) = each((2, (80, 24)), (3, (80, 24)), (4, (81, 25)), (5, (132, 43)), (6, (250, 70)))
-  var player = Player { app: App.new(sea), session: ui.Session.new(size) }, rng = random.new(sea)
-  keys = "{up} {down} {down} {left} {right} \r \r \r \t \x1b 1 1 1 1 2 3 4 5 6 m m b s a r"
-  var endings = 0
-  for _ in 0..600 {
-    screen = player.press(rng.choice(keys.split(' ').list()) else panic("there are keys"))
-    expect not screen.contains("…")
-    if player.app.page is :truth { endings += 1 }
-  }
-
-  expect endings > 0
-}
-
-test "no key or click that a page listens for shows the truth early, as the terminal is resized" {
-  set_time_limit(480s)
-  sea = each(11..=13)
-  var player = Player.new(sea: sea), rng = random.new(sea), endings = 0
-  for step in 0..1000 {
-    if step % 20 == 0 {
-      player.session.resize((rng.between(80, 140), rng.between(24, 50)))
-    }
-
-    events = player.session.active_events().filter(event => event is not :key(:char('q' | 'n'), _))
-    player.session.send_event(rng.choice(events) else panic("a page listens for something"))
-    var screen = player.screen()
-    if step % 15 == 0 { screen = player.press("1\r") }
-    expect not screen.contains("…")
-    if player.app.game.fishery.is_over() {
-      endings += 1
-    } else {
-      expect ["truly", "Swimming", "Final stock"].all(words => not screen.contains(words))
-    }
-  }
-
-  expect endings > 0
-}
-
-test "the heading has room for five pages, the largest sea and the year" {
-  var player = Player.new(sea: 999_999)
-  _ = player.press("m\r".repeat(9))
-  for key in ["1", "2", "3", "4", "5"] {
-    screen = player.press(key)
-    expect has_line(
-      screen,
-      "1 Desk 2 Logbook 3 Ages 4 Handbook 5 Outlook Sea 999999 · 1970 (10 of 25)",
-    )
-    expect not screen.contains("…")
-  }
-}
-
-test "n asks before it forgets my attempts at a sea" {
-  set_time_limit(120s)
-  var player = Player.new(sea: 5)
-  _ = player.press(up.repeat(7) + "\r".repeat(25))
-  ending = player.press("r" + up.repeat(7) + down + "\r".repeat(25))
-  question = player.press("n")
-  expect question.contains("Your 2 attempts at sea 5 will be forgotten.")
-  expect player.press("r") == question
-  expect player.press("n") == ending
-
-  compare = player.press("6")
-  expect compare.contains("│ Your attempt 1 ") and compare.contains("│ Your attempt 2 ")
-  expect player.press("n").contains("will be forgotten") and player.press("\x1b") == compare
-
-  Random.below.answer_next(41)
-  expect player.press("ny").contains("Sea 42 · 1961 (1 of 25)")
-}
+import ./screen_reader { has_line }
 
 // Every key that types something, and every key or click that the screen listens for.
 fn Player.inputs(self) -> List<tui.Event> {
@@ -158,12 +12,118 @@ fn Player.inputs(self) -> List<tui.Event> {
   typed + @session.active_events()
 }
 
-// Someone who has played a sea once, and is on a page of the ending or of a replay.
-fn returning_player(is_replaying: Bool, page_key: Str) -> Player {
+// Someone who has played a sea once, and has turned to this digit's page of the ending or a replay.
+fn returning_player(is_replaying: Bool, digit: Str) -> Player {
   var player = Player.new()
   player.finish_at(closure)
-  _ = player.press(if is_replaying { "r{page_key}" } else { page_key })
+  _ = player.press(if is_replaying { "r{digit}" } else { digit })
   player
+}
+
+// Turning the pages
+
+test "digits, Tab and Esc turn the pages" {
+  var player = Player.new()
+  for (keys, page) in [("2", "logbook"), (tab, "ages"), (shift_tab, "logbook"), (escape, "desk")] {
+    _ = player.press(keys)
+    expect player.app.page.name == page
+  }
+}
+
+test "keys on other pages don't touch the quota or the year" {
+  var player = Player.new()
+  _ = player.open(:logbook)
+  _ = player.press("{up}{right}s{enter}")
+  _ = player.open(:ages)
+  _ = player.press("{down}m{enter}")
+  expect player.app.game.quota == 85_000
+    and player.app.game.fishery.logbook == App.new(1).game.fishery.logbook
+}
+
+test "the truth and the ledger can't be reached during the term" {
+  var player = Player.new()
+  player.fish(modest_quota, seasons: 24)
+  for keys in ["5", "6", tab, tab, tab, tab, shift_tab] {
+    screen = player.press(keys)
+    expect not screen.contains("truly") and not screen.contains("Swimming")
+  }
+}
+
+test "holding Enter stops at the ending, and q then quits at once" {
+  var player = Player.new()
+  player.set_quota(closure)
+  expect player.press(enter.repeat(9)).contains("The cannery has closed")
+  _ = player.press("q")
+  expect player.session.has_quit()
+}
+
+// Replays
+
+test "r replays the same sea, and the same keys then bring the same ending" {
+  var player = Player.new()
+  opening = player.screen()
+  _ = player.press("s")
+  player.finish_at(modest_quota)
+  ending = player.screen()
+  expect ending.contains("The scientist would have scored")
+  expect player.press("r") == opening
+  _ = player.press("s")
+  player.finish_at(modest_quota)
+  expect player.screen() == ending
+}
+
+test "a replay hides the earlier endings until it's over" {
+  var player = Player.new()
+  player.fish(closure, seasons: 4)
+  _ = player.press("r")
+  expect not player.press("6").contains("Compare") and player.app.page is :desk
+}
+
+// The dialogs
+
+test "a game opens with a briefing, and the Enter that closes it doesn't fish a year" {
+  var player = Player { app: App.new(1), session: ui.Session.new((80, 24)) }
+  expect player.screen().contains("the fishery is yours")
+  expect not player.press(enter).contains("the fishery is yours")
+    and player.app.game.fishery.year() == 1961
+}
+
+test "quitting in the middle of a term asks first" {
+  var player = Player.new()
+  expect player.press("q").contains("Resign?") and not player.session.has_quit()
+  expect player.press("{enter}n").contains("1961 (1 of 25)") and not player.session.has_quit()
+  _ = player.press("qy")
+  expect player.session.has_quit()
+}
+
+test "n and y start another sea with nothing to compare, but only after an ending" {
+  var player = Player.new()
+  expect player.press("{enter}nr").contains("Sea 1 · 1962")
+  Random.below.answer_next(41)
+  player.finish_at(closure)
+  expect player.press("n").contains("Your 1 attempt at sea 1 ")
+  expect player.press("y").contains("Sea 42 · 1961")
+  expect player.app.entries.is_empty()
+}
+
+test "n asks before it forgets my attempts at a sea" {
+  set_time_limit(120s)
+  var player = Player.new(sea: 5)
+  player.finish_at(largest_quota)
+  _ = player.press("r")
+  player.finish_at(140_000)
+  ending = player.screen()
+  question = player.press("n")
+  expect question.contains("Your 2 attempts at sea 5 will be forgotten.")
+  expect player.press("r") == question
+  expect player.press("n") == ending
+
+  compare = player.open(:compare)
+  expect compare.contains("│ Your attempt 1 ") and compare.contains("│ Your attempt 2 ")
+  expect player.press("n").contains("will be forgotten") and player.press(escape) == compare
+
+  Random.below.answer_next(41)
+  expect player.press("ny").contains("Sea 42 · 1961 (1 of 25)")
 }
 
 test "no one key or click, on any page, leaves the sea or forgets an attempt" {
@@ -190,4 +150,66 @@ test "under the question about a new sea, only y, n and Esc do anything" {
     expect player.app.page == asked.app.page and player.app.compared == asked.app.compared
     expect player.app.years_back == asked.app.years_back
   }
+}
+
+// The screen's size
+
+test "a terminal that's too small says so, and no year passes unseen" {
+  var player = Player.new(each((79, 24), (80, 23)))
+  expect player.press(enter).contains("at least 80 by 24")
+    and player.app.game.fishery.year() == 1961
+}
+
+test "the heading has room for five pages, the largest sea and the year" {
+  var player = Player.new(sea: 999_999)
+  _ = player.press("m{enter}".repeat(9))
+  for key in ["1", "2", "3", "4", "5"] {
+    screen = player.press(key)
+    expect has_line(
+      screen,
+      "1 Desk 2 Logbook 3 Ages 4 Handbook 5 Outlook Sea 999999 · 1970 (10 of 25)",
+    )
+    expect not screen.contains("…")
+  }
+}
+
+// A widget that has no room ends in an ellipsis.
+test "whatever is pressed, every page can be drawn and nothing is cut off" {
+  set_time_limit(480s)
+  (sea, size) = each((2, (80, 24)), (3, (80, 24)), (4, (81, 25)), (5, (132, 43)), (6, (250, 70)))
+  var player = Player { app: App.new(sea), session: ui.Session.new(size) }, rng = random.new(sea)
+  keys = "{up} {down} {down} {left} {right} {enter} {enter} {enter} {tab} {escape} "
+    + "1 1 1 1 2 3 4 5 6 m m b s a r"
+  var endings = 0
+  for _ in 0..600 {
+    screen = player.press(rng.choice(keys.split(' ').list()) else panic("there are keys"))
+    expect not screen.contains("…")
+    if player.app.page is :truth { endings += 1 }
+  }
+
+  expect endings > 0
+}
+
+test "no key or click that a page listens for shows the truth early, as the terminal is resized" {
+  set_time_limit(480s)
+  sea = each(11..=13)
+  var player = Player.new(sea: sea), rng = random.new(sea), endings = 0
+  for step in 0..1000 {
+    if step % 20 == 0 {
+      player.session.resize((rng.between(80, 140), rng.between(24, 50)))
+    }
+
+    events = player.session.active_events().filter(event => event is not :key(:char('q' | 'n'), _))
+    player.session.send_event(rng.choice(events) else panic("a page listens for something"))
+    var screen = player.screen()
+    if step % 15 == 0 { screen = player.press("1{enter}") }
+    expect not screen.contains("…")
+    if player.app.game.fishery.is_over() {
+      endings += 1
+    } else {
+      expect ["truly", "Swimming", "Final stock"].all(words => not screen.contains(words))
+    }
+  }
+
+  expect endings > 0
 }

@@ -1,7 +1,9 @@
 // The desk's keys, its figures and chart, the money line and the two widths, in that order.
 import ./chart_reader { Chart, large_screen }
 import ./logbook { Logbook }
-import ./player { Player, closure, down, enter, escape, largest_quota, left, right, up }
+import ./player {
+  Player, closure, down, enter, escape, largest_quota, left, opening_quota, right, up,
+}
 import ./screen_reader { figure, has_line, side_panel_lines }
 import ./sonar
 
@@ -158,6 +160,30 @@ test "in every spring, the desk gives the figures that follow from the logbook" 
     wanted = advice.skippers_quota(last).with_commas()
     expect screen.contains("Landed {amounts.tonnes(last.landed)}; skippers want {wanted} t")
   })
+}
+
+test "the survey boat says how the trawl compares with the year before" {
+  var player = Player.new(sea: 7)
+  for (year, words) in [
+    (1961, "379,000 t, far less than before"),
+    (1962, "193,000 t, less than before"),
+    (1963, "194,000 t, much as before"),
+    (1964, "270,000 t, more than before"),
+    (1967, "250,000 t, far more than before"),
+  ] {
+    player.fish(opening_quota, seasons: year - player.app.game.fishery.year())
+    expect player.screen().contains("the trawl says {words}.")
+  }
+}
+
+test "the town names the boat that it has lost, and then tells of its streets" {
+  var player = Player.new(sea: 5)
+  player.fish(30_000, seasons: 7)
+  in_1968 = player.screen()
+  expect has_line(in_1968, "Town The Venture has been sold south, and won't be back.")
+  in_1969 = player.press(enter)
+  expect has_line(in_1969, "Town The chandler has shut. Young people take the bus to the city.")
+  for screen in [in_1968, in_1969] { expect side_panel_lines(screen).has("Boats 25 of 40") }
 }
 
 test "the chart marks each sonar survey" {

@@ -19,6 +19,15 @@ test "q quits, and the terminal is put back" {
   expect Stdout.out.contains("Advised quota") and Stdout.out.ends_with("use --sea 7.\n")
 }
 
+test "resigning is a success, and says how to play the same sea again" {
+  run_as_written()
+  Env.arguments = ["--sea", "77"]
+  Stdin.after(1s, "\r")
+  Stdin.after(2s, "qy")
+  expect main() == 0
+  expect Stdout.out.ends_with("To meet the same weather and luck again, use --sea 77.\n")
+}
+
 test "Ctrl-C isn't a success" {
   run_as_written()
   Stdin.after(1s, "\x03")

@@ -86,6 +86,30 @@ test "the ending draws the true stock over the estimates, and its figures agree"
   expect screen.contains("Score {sea_mark * town_mark / 100}: sea {sea_mark}% × town {town_mark}%.")
 }
 
+test "a town that dies in the term's last season is scored as dead" {
+  var player = Player.new(sea: 7)
+  player.finish_at(opening_quota)
+  for words in [
+    "The herring are gone. The cannery has closed, and the town with it.",
+    "In 25 seasons you landed 1,635,000 t, and kept 9 of 40 boats.",
+    "Score 14: sea 29% × town 50%. The scientist would have scored 68.",
+  ] {
+    expect has_line(player.screen(), words)
+  }
+}
+
+test "the ending says how the herring and a living town have fared" {
+  (quota, words, boats, total) = each(
+    (45_000, "The herring are holding on. The town is smaller, but alive.", 34, 74),
+    (20_000, "The sea is full of herring. The town is a shadow of what it was.", 15, 34),
+  )
+  var player = Player.new(sea: 5)
+  player.finish_at(quota)
+  ending = player.screen()
+  expect has_line(ending, words)
+  expect ending.contains("kept {boats} of 40 boats.") and ending.contains("Score {total}:")
+}
+
 test "the ending's count can be checked by stepping through the years" {
   set_time_limit(120s)
   (sea, policy) = each((3, Policy.held(largest_quota)), (864_229, Policy.advised))

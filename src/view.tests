@@ -1,8 +1,8 @@
 // What belongs to no one page: turning the pages, replays, the dialogs and the screen's size.
 import random
 import ./player {
-  Player, closure, down, enter, escape, largest_quota, left, modest_quota, right, shift_tab, tab,
-  up,
+  Player, closure, down, enter, escape, largest_quota, left, modest_quota, opening_quota, right,
+  shift_tab, tab, up,
 }
 import ./screen_reader { has_line }
 
@@ -55,6 +55,34 @@ test "holding Enter stops at the ending, and q then quits at once" {
   expect player.press(enter.repeat(9)).contains("The cannery has closed")
   _ = player.press("q")
   expect player.session.has_quit()
+}
+
+test "r and n do nothing on the ending's other pages, and Esc goes back to the Truth" {
+  var player = Player.new(sea: 7)
+  player.finish_at(opening_quota)
+  truth = player.screen()
+  for page in [Page.logbook, :ages, :handbook, :ledger] {
+    screen = player.open(page)
+    expect player.press("r") == screen and player.press("n") == screen
+    expect player.press(escape) == truth
+  }
+
+  _ = player.open(:compare)
+  expect player.press(tab) == truth
+}
+
+test "Esc closes the briefing and the question about quitting, and Tab goes round either way" {
+  var player = Player { app: App.new(77), session: ui.Session.new((80, 24)) }
+  expect player.screen().contains("the fishery is yours")
+  desk = player.press(escape)
+  expect desk.contains("1961 (1 of 25)") and desk.contains("Advised quota")
+  expect not desk.contains("the fishery is yours")
+  expect has_line(
+    player.press(shift_tab),
+    "Your quota 85,000 85,000 206,000 32,000–742,000 31% 40 0%",
+  )
+  expect player.press(tab) == desk
+  expect player.press("q").contains("Resign?") and player.press(escape) == desk
 }
 
 // Replays
@@ -158,6 +186,19 @@ test "a terminal that's too small says so, and no year passes unseen" {
   var player = Player.new(each((79, 24), (80, 23)))
   expect player.press(enter).contains("at least 80 by 24")
     and player.app.game.fishery.year() == 1961
+}
+
+test "the question about quitting waits while the terminal is too small" {
+  var player = Player.new(sea: 77)
+  question = player.press("q")
+  player.session.resize((79, 24))
+  too_small = player.screen()
+  expect player.press("n") == too_small and player.press("y") == too_small
+  expect not player.session.has_quit()
+  player.session.resize((80, 24))
+  expect player.screen() == question and question.contains("Resign?")
+  _ = player.press("y")
+  expect player.session.has_quit()
 }
 
 test "the heading has room for five pages, the largest sea and the year" {

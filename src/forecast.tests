@@ -1,5 +1,6 @@
 import ./fishery { Fishery, Research }
 import ./game { Game }
+import ./honesty { Place, buy_available, expect_honest, mix_for, place_of, research_mixes }
 import ./sea { Sea, luck_of }
 import ./stock { Stock }
 import ./world { World }
@@ -95,16 +96,6 @@ fn Scene.of(take fishery: Fishery) -> Scene {
   Scene { fishery, guesses: scientist.assess(fishery.logbook).guesses, world }
 }
 
-// Buys sonar if `mix` is odd, and ages if it's 2 or 3.
-fn buy_mix(edit fishery: Fishery, mix: Int) {
-  for (research, is_wanted) in [
-    (Research.sonar_survey, mix % 2 == 1),
-    (Research.age_reading, mix >= 2),
-  ] {
-    if is_wanted and fishery.refusal(research) is none { fishery.buy(research) }
-  }
-}
-
 // The sea's number picks the mix of research, and how many seasons are fished at this quota first.
 // The scene is earlier if the town would die by then.
 fn Scene.new(sea: Sea, quota: Quota) -> Scene {
@@ -117,24 +108,10 @@ fn Scene.new(sea: Sea, quota: Quota) -> Scene {
       fishery = next
     }
 
-    buy_mix(edit fishery, sea % 4)
+    buy_available(edit fishery, mix_for(sea))
   }
 
   Scene.of(fishery)
-}
-
-// Where the truth lay, compared with a range.
-type Place = below | inside | above
-
-fn place_of(truth: Int, low: Int, high: Int) -> Place {
-  if truth < low { :below } else if truth > high { :above } else { :inside }
-}
-
-fn expect_honest(places: [Place]) {
-  (below, above) = (places.count(place => place is :below), places.count(place => place is :above))
-  expect places.size >= 400
-  expect 5 * places.size <= 100 * (below + above) <= 15 * places.size
-  expect min(below, above) * 100 >= places.size and max(below, above) * 100 <= 10 * places.size
 }
 
 // Most seas thrive under the first of these, and collapse under the second.
@@ -156,7 +133,7 @@ test "each young class is in its 90% range about 9 times in 10, in good times an
     }
   }
 
-  for places in by_age { expect_honest(places) }
+  for places in by_age { expect_honest(places, least_sample: 400) }
 }
 
 // What really comes of holding a quota for five seasons, on the scene's own sea.
@@ -178,7 +155,7 @@ data Bet { percent: Percent, came_true: Bool }
 // Unlikely, even and likely bets are judged apart. In each group, the number that came true has to
 // be within 3.5 standard deviations of what their chances add up to. Some 80 groups are judged, so
 // perfect odds would fail a limit of 3 about one time in five.
-fn expect_fair(bets: [Bet]) {
+fn expect_fair_odds(bets: [Bet]) {
   for (least, most) in [(0, 0), (1, 33), (34, 66), (67, 99), (100, 100)] {
     var surplus = 0.0, variance = 0.0
     for bet in bets.filter(bet => least <= bet.percent <= most) {
@@ -210,9 +187,9 @@ test "a held quota's ranges and chances are honest, in good times and in a decli
       deaths.push(Bet { percent: found.town_dies, came_true: real.town.boats < 12 })
     }
 
-    for places in by_spring { expect_honest(places) }
-    expect_fair(dangers)
-    expect_fair(deaths)
+    for places in by_spring { expect_honest(places, least_sample: 400) }
+    expect_fair_odds(dangers)
+    expect_fair_odds(deaths)
     doubtful_dangers += dangers.count(bet => 0 < bet.percent < 100)
     doubtful_deaths += deaths.count(bet => 0 < bet.percent < 100)
   }
@@ -222,12 +199,12 @@ test "a held quota's ranges and chances are honest, in good times and in a decli
 
 // The first spring, if any, after the fleet has fallen short by over `least` percent of what it had
 // the quota and the days to land, and by no more than `most`.
-fn after_shortfall(sea: Sea, mix: Int, least: Percent, most: Percent) -> Scene? {
+fn after_shortfall(sea: Sea, mix: [Research], least: Percent, most: Percent) -> Scene? {
   var fishery = Fishery.new(sea)
-  buy_mix(edit fishery, mix)
+  buy_available(edit fishery, mix)
   while not fishery.is_over() {
     fishery.advance(85_000)
-    buy_mix(edit fishery, mix)
+    buy_available(edit fishery, mix)
     last = fishery.logbook.past[fishery.logbook.past.size - 1]
     shortfall = last.attempted() - last.season.landed
     if least * last.attempted() < 100 * shortfall <= most * last.attempted() {
@@ -240,20 +217,28 @@ fn after_shortfall(sea: Sea, mix: Int, least: Percent, most: Percent) -> Scene? 
 
 // The truth is under a twentieth of the ranges, over a twentieth, and under half of the estimates.
 fn expect_balanced(trials: [(Int, Estimate)]) {
-  expect_fair(trials.map(((truth, range)) => Bet { percent: 5, came_true: truth < range.low }))
-  expect_fair(trials.map(((truth, range)) => Bet { percent: 5, came_true: truth > range.high }))
-  expect_fair(trials.map(((truth, range)) => Bet { percent: 50, came_true: truth < range.best }))
+  expect_fair_odds(trials.map(((truth, range)) => Bet { percent: 5, came_true: truth < range.low }))
+  expect_fair_odds(trials.map(((truth, range)) => Bet {
+    percent: 5,
+    came_true: truth > range.high,
+  }))
+
+  expect_fair_odds(trials.map(((truth, range)) => Bet {
+    percent: 50,
+    came_true: truth < range.best,
+  }))
 }
 
 test "the estimate and next spring's forecast are honest after a shortfall of any size" {
   set_time_limit(600s)
   (least, most) = each((0, 3), (3, 8), (8, 100))
-  has_research = each(false, true)
+
+  // The first mix is no research, and the seas take the other three in turn.
+  mixes = each(copy research_mixes[..1], copy research_mixes[1..])
   var estimates = List<(Int, Estimate)>(), forecasts = List<(Int, Estimate)>(), sea = 0
   while estimates.size < 1500 {
     sea += 1
-    mix = if has_research { 1 + sea % 3 } else { 0 }
-    scene = after_shortfall(sea, mix, least, most) else continue
+    scene = after_shortfall(sea, mixes[sea % mixes.size], least, most) else continue
     estimate = Estimate.of(scene.guesses.map(guess => Int(guess.adults())))
     estimates.push((scene.world.stock.adult_tonnes(), estimate))
     quota = [0, 40_000, 85_000, 150_000][sea % 4]

@@ -1,5 +1,6 @@
 import ./advice
 import ./fishery { Fishery, Research }
+import ./honesty { Place, buy_available, expect_honest, mix_for, place_of, research_mixes }
 import ./logbook { Ages, Spring }
 import ./sea { Sea }
 import ./world { Quota }
@@ -8,10 +9,7 @@ import ./world { Quota }
 fn played_by(sea: Sea, wanted: [Research], policy: fn(Logbook) -> Quota) -> Fishery {
   var fishery = Fishery.new(sea)
   while not fishery.is_over() {
-    for research in wanted {
-      if fishery.refusal(research) is none { fishery.buy(research) }
-    }
-
+    buy_available(edit fishery, wanted)
     quota = policy(fishery.logbook)
     fishery.advance(quota)
   }
@@ -28,17 +26,8 @@ fn latest(logbook: Logbook) -> Estimate { estimates(logbook).last() else panic("
 // How many times larger the top of the range is than the bottom.
 fn width(estimate: Estimate) -> F64 { F64(estimate.high) / F64(estimate.low) }
 
-const research_mixes: List<List<Research>> = [
-  [],
-  [:sonar_survey],
-  [:age_reading],
-  [:sonar_survey, :age_reading],
-]
-
 // Where the truth lay in one spring, compared with the range.
 data Verdict { place: Place, follows_closure: Bool }
-
-type Place = below | inside | above
 
 fn verdicts_on_50_seas(wanted: [Research], policy: fn(Logbook) -> Quota) -> List<Verdict> {
   var verdicts = List<Verdict>()
@@ -47,15 +36,8 @@ fn verdicts_on_50_seas(wanted: [Research], policy: fn(Logbook) -> Quota) -> List
     truth = fishery.truth() else panic("the term is over")
     for at, estimate in estimates(fishery.logbook) {
       expect estimate.low <= estimate.best <= estimate.high
-      adults = truth.adults[at]
       verdicts.push(Verdict {
-        place: if adults < estimate.low {
-          :below
-        } else if adults > estimate.high {
-          :above
-        } else {
-          :inside
-        },
+        place: place_of(truth.adults[at], estimate.low, estimate.high),
         follows_closure: at > 0 and fishery.logbook.past[at - 1].season.quota == 0,
       })
     }
@@ -64,26 +46,21 @@ fn verdicts_on_50_seas(wanted: [Research], policy: fn(Logbook) -> Quota) -> List
   verdicts
 }
 
-fn expect_honest(verdicts: [Verdict]) {
-  springs = verdicts.size
-  below = verdicts.count(verdict => verdict.place is :below)
-  above = verdicts.count(verdict => verdict.place is :above)
-  expect springs >= 300
-  expect 5 * springs <= 100 * (below + above) <= 15 * springs
-  expect min(below, above) * 100 >= springs and max(below, above) * 100 <= 10 * springs
+fn expect_honest_springs(verdicts: [Verdict]) {
+  expect_honest(verdicts.map(verdict => verdict.place), least_sample: 300)
 }
 
 // The larger quota ruins most seas, so the ranges are also judged through a collapse.
 test "the truth is in the 90% range about 9 times in 10, and escapes on both sides" {
   set_time_limit(120s)
   quota = each(40_000, 90_000)
-  expect_honest(verdicts_on_50_seas(each(research_mixes), _ => quota))
+  expect_honest_springs(verdicts_on_50_seas(each(research_mixes), _ => quota))
 }
 
 // Here an estimate that's too high raises the catch, so the scientist's errors feed back.
 test "the range is honest when the quota follows the advice" {
   set_time_limit(300s)
-  expect_honest(
+  expect_honest_springs(
     verdicts_on_50_seas(each(research_mixes), logbook => advice.scientists_quota(latest(logbook)))
   )
 }
@@ -91,7 +68,9 @@ test "the range is honest when the quota follows the advice" {
 test "the range is honest when the quota swings" {
   set_time_limit(120s)
   quotas: [Quota; 4] = [150_000, 10_000, 80_000, 20_000]
-  expect_honest(verdicts_on_50_seas(each(research_mixes), logbook => quotas[logbook.past.size % 4]))
+  expect_honest_springs(
+    verdicts_on_50_seas(each(research_mixes), logbook => quotas[logbook.past.size % 4])
+  )
 }
 
 test "the range is honest with closed seasons, and in the springs that follow them" {
@@ -101,8 +80,8 @@ test "the range is honest with closed seasons, and in the springs that follow th
   quotas: [Quota; 7] = [70_000, 0, 70_000, 70_000, 0, 0, 70_000]
   verdicts =
     verdicts_on_50_seas(each(research_mixes), logbook => quotas[(logbook.spring.year - 1961) % 7])
-  expect_honest(verdicts)
-  expect_honest(verdicts.filter(verdict => verdict.follows_closure))
+  expect_honest_springs(verdicts)
+  expect_honest_springs(verdicts.filter(verdict => verdict.follows_closure))
 }
 
 // The surveys find mostly sprat by then, so the range rests on the landings.
@@ -110,13 +89,13 @@ test "the range is honest once the stock is nearly gone" {
   set_time_limit(120s)
   var springs = 0, hits = 0
   for sea in 1..=400 {
-    fishery = played(sea, 80_000 + sea % 7 * 10_000, research_mixes[sea % 4])
+    fishery = played(sea, 80_000 + sea % 7 * 10_000, mix_for(sea))
     truth = fishery.truth() else panic("the term is over")
     for at, estimate in estimates(fishery.logbook) {
       if estimate.best >= 10_000 { continue }
       expect width(estimate) > 1.1
       springs += 1
-      if estimate.low <= truth.adults[at] <= estimate.high { hits += 1 }
+      if place_of(truth.adults[at], estimate.low, estimate.high) is :inside { hits += 1 }
     }
   }
 

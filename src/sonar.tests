@@ -1,5 +1,6 @@
 import ./advice { danger_tonnes }
 import ./fishery { Fishery }
+import ./honesty { buy_available, mix_for }
 import ./sea { Sea }
 import ./world { Quota }
 
@@ -41,19 +42,20 @@ fn Trial.of(take fishery: Fishery) -> Trial {
 }
 
 // Tries a survey in each spring that has this weather and can pay for one. The terms themselves
-// have no research, or sonar every third year, or ages every second, or both.
+// buy their sea's mix of research sparingly: ages every second year, and sonar every third.
 fn trials_in(weather: Weather, last_sea: Sea, quota: Quota) -> List<Trial> {
   var trials = List<Trial>()
   for sea in 1..=last_sea {
     var fishery = Fishery.new(sea)
+    mix = mix_for(sea)
     while not fishery.is_over() {
-      if sea % 4 >= 2 and fishery.year() % 2 == 0 and fishery.refusal(:age_reading) is none {
-        fishery.buy(:age_reading)
+      if mix.has(:age_reading) and fishery.year() % 2 == 0 {
+        buy_available(edit fishery, [:age_reading])
       }
 
       if fishery.refusal(:sonar_survey) is none {
         if fishery.logbook.spring.weather == weather { trials.push(Trial.of(fishery)) }
-        if sea % 2 == 1 and fishery.year() % 3 == 0 { fishery.buy(:sonar_survey) }
+        if mix.has(:sonar_survey) and fishery.year() % 3 == 0 { fishery.buy(:sonar_survey) }
       }
 
       fishery.advance(quota)
@@ -65,7 +67,7 @@ fn trials_in(weather: Weather, last_sea: Sea, quota: Quota) -> List<Trial> {
 
 // Surveys leave what was expected on average, and are wider about as often as narrower. Most come
 // near it too, which one figure for all springs wouldn't manage.
-fn expect_fair(trials: [Trial]) {
+fn expect_fair_guide(trials: [Trial]) {
   expect trials.size >= 100
   mean_percent = trials.sum(trial => 100 * trial.left / trial.expected) / trials.size
   wider = trials.count(trial => trial.left > trial.expected)
@@ -79,14 +81,14 @@ fn expect_fair(trials: [Trial]) {
 
 test "the width with sonar is a fair guide in each kind of weather, in good times" {
   set_time_limit(300s)
-  expect_fair(trials_in(each(Weather.all), 40, 35_000))
+  expect_fair_guide(trials_in(each(Weather.all), 40, 35_000))
 }
 
 // Under 10,000 t, the sprat in a reading start to hide the herring.
 test "the width with sonar is a fair guide in each kind of weather, all through a decline" {
   set_time_limit(600s)
   trials = trials_in(each(Weather.all), 240, 100_000)
-  expect_fair(trials.filter(trial => trial.best >= danger_tonnes))
-  expect_fair(trials.filter(trial => 10_000 <= trial.best < danger_tonnes))
-  expect_fair(trials.filter(trial => trial.best < 10_000))
+  expect_fair_guide(trials.filter(trial => trial.best >= danger_tonnes))
+  expect_fair_guide(trials.filter(trial => 10_000 <= trial.best < danger_tonnes))
+  expect_fair_guide(trials.filter(trial => trial.best < 10_000))
 }

@@ -1,7 +1,9 @@
-import ./fishery { Fishery, Research }
+import ./fishery { Fishery }
 import ./game { Game }
-import ./honesty { Place, buy_available, expect_honest, mix_for, place_of, research_mixes }
-import ./sea { Sea, luck_of }
+import ./honesty {
+  Bet, Place, Scene, buy_available, expect_fair_odds, expect_honest, mix_for, place_of,
+}
+import ./sea { Sea }
 import ./stock { Stock }
 import ./world { World }
 
@@ -83,19 +85,6 @@ test "every quota meets the same luck, so one more tonne makes next to no differ
   expect 0 <= less.best - more.best <= 10 and 0 <= less.high - more.high <= 10
 }
 
-// A spring of some term: what can be seen then, and what's really there.
-data Scene { fishery: Fishery, guesses: List<Guess>, world: World }
-
-fn Scene.of(take fishery: Fishery) -> Scene {
-  var world = World.new(fishery.sea)
-  for entry in fishery.logbook.past {
-    year = entry.spring.year
-    world = world.after_year(year, luck_of(fishery.sea, year), entry.season.quota).world
-  }
-
-  Scene { fishery, guesses: scientist.assess(fishery.logbook).guesses, world }
-}
-
 // The sea's number picks the mix of research, and how many seasons are fished at this quota first.
 // The scene is earlier if the town would die by then.
 fn Scene.new(sea: Sea, quota: Quota) -> Scene {
@@ -136,38 +125,6 @@ test "each young class is in its 90% range about 9 times in 10, in good times an
   for places in by_age { expect_honest(places, least_sample: 400) }
 }
 
-// What really comes of holding a quota for five seasons, on the scene's own sea.
-data Sequel { stocks: List<Int>, town: Town }
-
-fn Scene.sequel(self, quota: Quota) -> Sequel {
-  var world = copy @world, stocks = List<Int>()
-  for year in @fishery.year()..@fishery.year() + 5 {
-    allowed = if world.town.is_alive() { quota } else { 0 }
-    world = world.after_year(year, luck_of(@fishery.sea, year), allowed).world
-    stocks.push(world.stock.adult_tonnes())
-  }
-
-  Sequel { stocks, town: world.town }
-}
-
-data Bet { percent: Percent, came_true: Bool }
-
-// Unlikely, even and likely bets are judged apart. In each group, the number that came true has to
-// be within 3.5 standard deviations of what their chances add up to. Some 80 groups are judged, so
-// perfect odds would fail a limit of 3 about one time in five.
-fn expect_fair_odds(bets: [Bet]) {
-  for (least, most) in [(0, 0), (1, 33), (34, 66), (67, 99), (100, 100)] {
-    var surplus = 0.0, variance = 0.0
-    for bet in bets.filter(bet => least <= bet.percent <= most) {
-      probability = F64(bet.percent) / 100.0
-      surplus += (if bet.came_true { 1.0 } else { 0.0 }) - probability
-      variance += probability * (1.0 - probability)
-    }
-
-    expect surplus.abs() <= 3.5 * variance.sqrt()
-  }
-}
-
 test "a held quota's ranges and chances are honest, in good times and in a decline" {
   set_time_limit(600s)
   past_quota = each(past_quotas)
@@ -176,7 +133,7 @@ test "a held quota's ranges and chances are honest, in good times and in a decli
   for quota in [0, 5000, 45_000, 90_000, 110_000, 130_000, 150_000] {
     var by_spring = List.filled(5, List<Place>()), dangers = List<Bet>(), deaths = List<Bet>()
     for scene in scenes {
-      found = of_quota(scene.guesses, scene.fishery.logbook.spring, scene.fishery.town(), quota, 5)
+      found = scene.forecast(quota, 5)
       real = scene.sequel(quota)
       for at, stock in found.stocks {
         by_spring[at].push(place_of(real.stocks[at], stock.low, stock.high))
@@ -195,59 +152,6 @@ test "a held quota's ranges and chances are honest, in good times and in a decli
   }
 
   expect doubtful_dangers >= 400 and doubtful_deaths >= 40
-}
-
-// The first spring, if any, after the fleet has fallen short by over `least` percent of what it had
-// the quota and the days to land, and by no more than `most`.
-fn after_shortfall(sea: Sea, mix: [Research], least: Percent, most: Percent) -> Scene? {
-  var fishery = Fishery.new(sea)
-  buy_available(edit fishery, mix)
-  while not fishery.is_over() {
-    fishery.advance(85_000)
-    buy_available(edit fishery, mix)
-    last = fishery.logbook.past[fishery.logbook.past.size - 1]
-    shortfall = last.attempted() - last.season.landed
-    if least * last.attempted() < 100 * shortfall <= most * last.attempted() {
-      return Scene.of(fishery)
-    }
-  }
-
-  none
-}
-
-// The truth is under a twentieth of the ranges, over a twentieth, and under half of the estimates.
-fn expect_balanced(trials: [(Int, Estimate)]) {
-  expect_fair_odds(trials.map(((truth, range)) => Bet { percent: 5, came_true: truth < range.low }))
-  expect_fair_odds(trials.map(((truth, range)) => Bet {
-    percent: 5,
-    came_true: truth > range.high,
-  }))
-
-  expect_fair_odds(trials.map(((truth, range)) => Bet {
-    percent: 50,
-    came_true: truth < range.best,
-  }))
-}
-
-test "the estimate and next spring's forecast are honest after a shortfall of any size" {
-  set_time_limit(600s)
-  (least, most) = each((0, 3), (3, 8), (8, 100))
-
-  // The first mix is no research, and the seas take the other three in turn.
-  mixes = each(copy research_mixes[..1], copy research_mixes[1..])
-  var estimates = List<(Int, Estimate)>(), forecasts = List<(Int, Estimate)>(), sea = 0
-  while estimates.size < 1500 {
-    sea += 1
-    scene = after_shortfall(sea, mixes[sea % mixes.size], least, most) else continue
-    estimate = Estimate.of(scene.guesses.map(guess => Int(guess.adults())))
-    estimates.push((scene.world.stock.adult_tonnes(), estimate))
-    quota = [0, 40_000, 85_000, 150_000][sea % 4]
-    found = of_quota(scene.guesses, scene.fishery.logbook.spring, scene.fishery.town(), quota, 1)
-    forecasts.push((scene.sequel(quota).stocks[0], found.stocks[0]))
-  }
-
-  expect_balanced(estimates)
-  expect_balanced(forecasts)
 }
 
 // The desk rounds the savings, and a forecast starts from the exact sum.

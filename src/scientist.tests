@@ -1,6 +1,10 @@
 import ./advice
+import ./biology { Percent }
 import ./fishery { Fishery, Research }
-import ./honesty { Place, buy_available, expect_honest, mix_for, place_of, research_mixes }
+import ./honesty {
+  Bet, Place, Scene, buy_available, expect_fair_odds, expect_honest, mix_for, place_of,
+  research_mixes,
+}
 import ./logbook { Ages, Spring }
 import ./sea { Sea }
 import ./world { Quota }
@@ -101,6 +105,60 @@ test "the range is honest once the stock is nearly gone" {
 
   expect springs >= 1000
   expect 870 <= hits * 1000 / springs <= 930
+}
+
+// The first spring, if any, after the fleet has fallen short by over `least` percent of what it had
+// the quota and the days to land, and by no more than `most`.
+fn after_shortfall(sea: Sea, mix: [Research], least: Percent, most: Percent) -> Scene? {
+  var fishery = Fishery.new(sea)
+  buy_available(edit fishery, mix)
+  while not fishery.is_over() {
+    fishery.advance(85_000)
+    buy_available(edit fishery, mix)
+    last = fishery.logbook.past[fishery.logbook.past.size - 1]
+    shortfall = last.attempted() - last.season.landed
+    if least * last.attempted() < 100 * shortfall <= most * last.attempted() {
+      return Scene.of(fishery)
+    }
+  }
+
+  none
+}
+
+// The truth is under a twentieth of the ranges, over a twentieth, and under half of the estimates.
+fn expect_balanced(trials: [(Int, Estimate)]) {
+  expect_fair_odds(trials.map(((truth, range)) => Bet { percent: 5, came_true: truth < range.low }))
+  expect_fair_odds(trials.map(((truth, range)) => Bet {
+    percent: 5,
+    came_true: truth > range.high,
+  }))
+
+  expect_fair_odds(trials.map(((truth, range)) => Bet {
+    percent: 50,
+    came_true: truth < range.best,
+  }))
+}
+
+// The forecast is judged here too, since finding these springs takes most of the time.
+test "the estimate and next spring's forecast are honest after a shortfall of any size" {
+  set_time_limit(600s)
+  (least, most) = each((0, 3), (3, 8), (8, 100))
+
+  // The first mix is no research, and the seas take the other three in turn.
+  mixes = each(copy research_mixes[..1], copy research_mixes[1..])
+  var estimates = List<(Int, Estimate)>(), forecasts = List<(Int, Estimate)>(), sea = 0
+  while estimates.size < 1500 {
+    sea += 1
+    scene = after_shortfall(sea, mixes[sea % mixes.size], least, most) else continue
+    estimate = Estimate.of(scene.guesses.map(guess => Int(guess.adults())))
+    estimates.push((scene.world.stock.adult_tonnes(), estimate))
+    quota = [0, 40_000, 85_000, 150_000][sea % 4]
+    found = scene.forecast(quota, 1)
+    forecasts.push((scene.sequel(quota).stocks[0], found.stocks[0]))
+  }
+
+  expect_balanced(estimates)
+  expect_balanced(forecasts)
 }
 
 test "an estimate is never revised with hindsight" {

@@ -1,7 +1,7 @@
 // The page where a year is decided: what's known, what people say, and the quota.
 import extra/term_ui as ui
 import extra/tui { Frame, Run, Style }
-import ./advice { danger_tonnes, quota_step }
+import ./advice { danger_tonnes }
 import ./amounts { millions, tonnes }
 import ./app { App }
 import ./calendar
@@ -9,8 +9,8 @@ import ./chart { Plot, Years }
 import ./fishery { Fishery, Research }
 import ./game { Game }
 import ./ink
+import ./page_parts { fact, handle_quota_keys, stock_facts }
 import ./reports
-import ./scientist { Estimate }
 import ./town { Boats, full_fleet }
 import ./world { max_quota }
 
@@ -46,15 +46,6 @@ pub fn show(edit app: App) {
   }
 
   handle_keys(edit app)
-}
-
-pub fn handle_quota_keys(edit app: App) {
-  if ui.is_pressed(:right) or ui.is_pressed(:char('+')) { app.adjust_quota(quota_step) }
-  if ui.is_pressed(:left) or ui.is_pressed(:char('-')) { app.adjust_quota(-quota_step) }
-  if ui.is_pressed(:up) { app.adjust_quota(10 * quota_step) }
-  if ui.is_pressed(:down) { app.adjust_quota(-10 * quota_step) }
-  if ui.is_pressed(:char('m')) { app.match_advice() }
-  if ui.is_pressed(:char('b')) { app.break_even() }
 }
 
 fn handle_keys(edit app: App) {
@@ -106,13 +97,6 @@ fn legend() {
   )
 }
 
-fn fact(name: Str, value: Str, style: Style = ink.plain) {
-  ui.row(() => {
-    ui.label(name)
-    ui.label(value, style: style, align: :right, width: :fill)
-  })
-}
-
 // This takes one row, where a panel of its own would take two.
 fn divider(title: Str) {
   ui.canvas(height: :fixed(1), (edit frame) => {
@@ -123,12 +107,6 @@ fn divider(title: Str) {
 fn scientist_facts(game: Game) {
   stock_facts(game.estimate())
   fact("Advised quota", tonnes(game.scientists_quota()), ink.strong)
-}
-
-pub fn stock_facts(estimate: Estimate) {
-  fact("Adult stock", tonnes(estimate.best), ink.estimate)
-  doubt = if estimate.low < danger_tonnes { ink.bad } else { ink.plain }
-  fact("90%", amounts.range(estimate.low, estimate.high), doubt)
 }
 
 fn research_facts(fishery: Fishery) {

@@ -4,6 +4,7 @@ import ./logbook { Logbook }
 import ./player {
   Player, closure, down, enter, escape, largest_quota, left, opening_quota, right, up,
 }
+import ./scientist
 import ./screen_reader { figure, has_line, side_panel_lines }
 import ./sonar
 

@@ -5,10 +5,10 @@ import ./advice { danger_tonnes }
 import ./amounts { fish, rounded, tonnes }
 import ./app { App }
 import ./chart { Plot, Years }
-import ./desk_page
 import ./forecast { Forecast, YoungClass }
 import ./game { Game }
 import ./ink
+import ./page_parts { handle_quota_keys, stock_facts }
 import ./scientist { Estimate }
 import ./world { Quota }
 
@@ -27,16 +27,14 @@ pub fn show(edit app: App) {
     })
 
     ui.column(width: :fixed(37), () => {
-      ui.panel("Next spring, at your quota", padding: (1, 0), () => {
-        desk_page.stock_facts(mine.stocks[0])
-      })
+      ui.panel("Next spring, at your quota", padding: (1, 0), () => { stock_facts(mine.stocks[0]) })
 
       young_panel(app.game.young_classes())
     })
   })
 
   options_panel(app.game, mine)
-  desk_page.handle_quota_keys(edit app)
+  handle_quota_keys(edit app)
 }
 
 // `stocks` starts with this spring's.

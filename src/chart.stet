@@ -2,6 +2,7 @@
 // chart still reads without color.
 import extra/tui { Frame, Style }
 import ./ink
+import ./scientist { Estimate }
 
 // The columns to the left of the plot, for the scale.
 const gutter = 6
@@ -57,6 +58,18 @@ pub fn Years.draw_bars(
 pub fn draw_bar(edit frame: Frame, left: Int, width: Size, bottom: Int, height: Int, style: Style) {
   for level in 0..height.ceil_div(8) {
     frame.put(left, bottom - level, bar_tops[min(height - level * 8, 8)].repeat(width), style)
+  }
+}
+
+// A run of estimates, as the three series that a plot draws.
+pub data Band { lows: List<Int>, bests: List<Int>, highs: List<Int> }
+  where lows.size == bests.size and bests.size == highs.size
+
+pub fn Band.of(estimates: [Estimate]) -> Band {
+  Band {
+    lows: estimates.map(estimate => Int(estimate.low)),
+    bests: estimates.map(estimate => Int(estimate.best)),
+    highs: estimates.map(estimate => Int(estimate.high)),
   }
 }
 
@@ -119,11 +132,10 @@ fn Plot.points(self, frame: Frame, values: [Int]) -> List<(Int, Int)> {
   found
 }
 
-pub fn Plot.draw_band(self, edit frame: Frame, lows: [Int], highs: [Int], style: Style) {
-  require lows.size == highs.size
-
-  tops = @points(frame, highs)
-  for at, (x, low) in @points(frame, lows) {
+// Shades from the lows to the highs. Each page draws the bests in its own way.
+pub fn Plot.draw_band(self, edit frame: Frame, band: Band, style: Style) {
+  tops = @points(frame, band.highs)
+  for at, (x, low) in @points(frame, band.lows) {
     for row in @row(tops[at].1)..=@row(low) { frame.put(x / dots_across, row, "░", style) }
   }
 }

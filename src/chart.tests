@@ -25,10 +25,8 @@ test "a mark is level with the nearest label, or is an arrow if it's off the top
 }
 
 test "a band covers each row from its low to its high, between the years too" {
-  rows = drawn((edit frame, plot) => {
-    plot.draw_band(edit frame, [100_000, 100_000], [200_000, 200_000], ink.plain)
-  })
-
+  band = Band.of([Estimate { low: 100_000, best: 150_000, high: 200_000 }; 2])
+  rows = drawn((edit frame, plot) => plot.draw_band(edit frame, band, ink.plain))
   expect rows == ["", "", "      ░░░", "      ░░░", ""]
 }
 

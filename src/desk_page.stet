@@ -5,7 +5,7 @@ import ./advice { danger_tonnes }
 import ./amounts { millions, tonnes }
 import ./app { App }
 import ./calendar
-import ./chart { Plot, Years }
+import ./chart { Band, Plot, Years }
 import ./fishery { Fishery, Research }
 import ./game { Game }
 import ./ink
@@ -61,15 +61,14 @@ fn draw_history(edit frame: Frame, game: Game) {
   years = Years { first: calendar.first_logged, count: max(game.estimates.size + 1, min_years) }
   bar_rows = max(frame.rows / 8, 1)
   plot_rows = frame.rows - 1 - 2 * bar_rows
-  bests = game.estimates.map(estimate => Int(estimate.best))
-  highs = game.estimates.map(estimate => Int(estimate.high))
+  band = Band.of(game.estimates)
 
   // Old ranges may run off the top, which leaves more rows for the years that matter now.
-  plot = Plot.new(years, plot_rows, max(bests.max() else 0, game.estimate().high))
+  plot = Plot.new(years, plot_rows, max(band.bests.max() else 0, game.estimate().high))
   plot.draw_scale(edit frame)
   plot.draw_level(edit frame, danger_tonnes, ink.danger)
-  plot.draw_band(edit frame, game.estimates.map(estimate => Int(estimate.low)), highs, ink.doubt)
-  plot.draw_line(edit frame, bests, ink.estimate)
+  plot.draw_band(edit frame, band, ink.doubt)
+  plot.draw_line(edit frame, band.bests, ink.estimate)
   for at, spring in logbook.springs() {
     plot.draw_mark(edit frame, at, spring.trawl_survey, "×", ink.trawl)
     if spring.sonar_survey is some(reading) {

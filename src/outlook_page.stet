@@ -4,7 +4,7 @@ import extra/tui { Frame, Run, Style }
 import ./advice { danger_tonnes }
 import ./amounts { fish, rounded, tonnes }
 import ./app { App }
-import ./chart { Plot, Years }
+import ./chart { Band, Plot, Years }
 import ./forecast { Forecast, YoungClass }
 import ./game { Game }
 import ./ink
@@ -41,14 +41,14 @@ pub fn show(edit app: App) {
 fn draw_stocks(edit frame: Frame, year: Int, stocks: [Estimate]) {
   // The danger line shows in the margin even if the stock's line runs along it.
   years = Years { first: year, count: stocks.size, margin: 2 }
-  highs = stocks.map(stock => Int(stock.high))
-  plot = Plot.new(years, frame.rows - 1, max(highs.max() else 0, danger_tonnes))
+  band = Band.of(stocks)
+  plot = Plot.new(years, frame.rows - 1, max(band.highs.max() else 0, danger_tonnes))
   plot.draw_scale(edit frame)
-  plot.draw_band(edit frame, stocks.map(stock => Int(stock.low)), highs, ink.doubt)
+  plot.draw_band(edit frame, band, ink.doubt)
 
   // The band spans the whole plot, so it would hide the danger line just when that matters.
   plot.draw_level(edit frame, danger_tonnes, ink.danger)
-  plot.draw_line(edit frame, stocks.map(stock => Int(stock.best)), ink.estimate)
+  plot.draw_line(edit frame, band.bests, ink.estimate)
   years.draw_axis(edit frame, frame.rows - 1, step: 1)
 }
 

@@ -7,7 +7,7 @@ import ./app { App }
 import ./attempt { Adviser }
 import ./biology { Tonnes }
 import ./calendar { first_logged }
-import ./chart { Plot, Years }
+import ./chart { Band, Plot, Years }
 import ./ink
 import ./scientist { Estimate }
 import ./score
@@ -54,19 +54,14 @@ pub fn show(edit app: App) {
 fn draw_truth(edit frame: Frame, adults: [Tonnes], estimates: [Estimate], cursor: Int) {
   years = Years { first: first_logged, count: adults.size }
   truths = adults.map(amount => Int(amount))
-  bests = estimates.map(estimate => Int(estimate.best))
-  plot = Plot.new(years, frame.rows - 1, max(truths.max() else 0, bests.max() else 0))
+  band = Band.of(estimates)
+  plot = Plot.new(years, frame.rows - 1, max(truths.max() else 0, band.bests.max() else 0))
   plot.draw_scale(edit frame)
   plot.draw_level(edit frame, danger_tonnes, ink.danger)
-  plot.draw_band(
-    edit frame,
-    estimates.map(estimate => Int(estimate.low)),
-    estimates.map(estimate => Int(estimate.high)),
-    ink.doubt,
-  )
+  plot.draw_band(edit frame, band, ink.doubt)
   plot.draw_cursor(edit frame, cursor)
   plot.draw_line(edit frame, truths, ink.truth)
-  for at, best in bests { plot.draw_mark(edit frame, at, best, "o", ink.estimate) }
+  for at, best in band.bests { plot.draw_mark(edit frame, at, best, "o", ink.estimate) }
   years.draw_axis(edit frame, frame.rows - 1)
 }
 

@@ -5,6 +5,7 @@ import ./advice { danger_tonnes }
 import ./amounts { millions, tonnes }
 import ./biology { adult_age, bumper_chance, max_age, traits }
 import ./calendar
+import ./columns { Columns }
 import ./fishery { yearly_grant }
 import ./forecast { max_seasons }
 import ./ink
@@ -15,6 +16,9 @@ import ./sea
 import ./town
 import ./weather { Weather }
 import ./world
+
+const weather_columns = Columns { name_width: 21, widths: [14, 14, 14] }
+const age_columns = Columns { name_width: 21, widths: List.filled(max_age, 5) }
 
 pub fn show() {
   ui.panel("Handbook", height: :fill, padding: (1, 0), () => ui.scroll("handbook", () => {
@@ -66,10 +70,10 @@ fn the_evidence() {
       + "{yearly_grant.with_commas()} kr a year, and keeps what it doesn't spend."
   )
   ui.column(() => {
-    figures("Weather", ["Fishing days", "Trawl error", "Sonar error"], 14)
+    ui.label(weather_columns.row("Weather", ["Fishing days", "Trawl error", "Sonar error"]))
     for weather in Weather.all {
       errors = [weather.trawl_error, weather.sonar_error].map(error => percent(error))
-      figures(weather.name, ["{weather.fishing_days}", errors[0], errors[1]], 14)
+      ui.label(weather_columns.row(weather.name, ["{weather.fishing_days}", errors[0], errors[1]]))
     }
   })
 
@@ -128,10 +132,10 @@ fn the_assumptions() {
 fn the_herring() {
   ages = List.filled_by(max_age, at => at + 1)
   ui.column(() => {
-    figures("Age", ages.map(age => "{age}"), 5)
-    figures("Weight in grams", ages.map(age => "{traits(age).grams}"), 5)
-    figures("% that nets can hold", ages.map(age => "{traits(age).netted}"), 5)
-    figures("% that die in winter", ages.map(age => "{traits(age).deaths}"), 5)
+    ui.label(age_columns.row("Age", ages.map(age => "{age}")))
+    ui.label(age_columns.row("Weight in grams", ages.map(age => "{traits(age).grams}")))
+    ui.label(age_columns.row("% that nets can hold", ages.map(age => "{traits(age).netted}")))
+    ui.label(age_columns.row("% that die in winter", ages.map(age => "{traits(age).deaths}")))
   })
 
   ui.text(
@@ -178,7 +182,3 @@ fn the_score() {
 }
 
 fn percent(fraction: F64) -> Text { "{(fraction * 100.0).to_fixed(0)}%" }
-
-fn figures(name: Str, cells: [Text], width: Size) {
-  ui.label(name.pad_end(21) + cells.map(cell => cell.pad_start(width)).join(""))
-}

@@ -1,24 +1,28 @@
 // The logbook's figures exactly as the scientist gets them. The ages have a page of their own.
 import extra/term_ui as ui
+import ./columns { Columns }
 import ./ink
 import ./logbook { Logbook, Season, Spring }
 
-const titles = [
+const titles: List<Text> = [
   "Year", "Weather", "kr/t", "Trawl t", "Sonar t", "Quota t", "Landed t", "t/day", "Boats", "Lost",
 ]
 
-// Each has room for a space and its largest figure.
-const widths = [5, 8, 5, 12, 12, 9, 9, 6, 6, 5]
+// Each column has room for a space and its largest figure.
+const layout = Columns { widths: [5, 8, 5, 12, 12, 9, 9, 6, 6, 5] }
 
 pub fn show(logbook: Logbook) {
   ui.panel("Logbook: each spring's surveys, and the season that followed", height: :fill, () => {
-    ui.label(line(titles.map(title => "{title}")), style: ink.strong)
+    ui.label(layout.row("", titles), style: ink.strong)
     ui.scroll_list("logbook", logbook.past.size + 1, follows_end: true, at => {
       if logbook.past.get(at) is some(year) {
         style = if year.season.boats_lost > 0 { ink.danger } else { ink.plain }
-        ui.label(line(spring_cells(year.spring) + season_cells(year.season)), style: style)
+        ui.label(
+          layout.row("", spring_cells(year.spring) + season_cells(year.season)),
+          style: style,
+        )
       } else {
-        ui.label(line(spring_cells(logbook.spring)))
+        ui.label(layout.row("", spring_cells(logbook.spring)))
       }
     })
   })
@@ -37,10 +41,4 @@ fn season_cells(season: Season) -> List<Text> {
     "{season.boats}",
     if season.boats_lost > 0 { "{season.boats_lost}" } else { "" },
   ]
-}
-
-fn line(cells: [Text]) -> Text {
-  var text = ""
-  for at, cell in cells { text.add(cell.pad_start(widths[at])) }
-  text
 }

@@ -5,6 +5,7 @@ import ./advice { danger_tonnes }
 import ./amounts { fish, rounded, tonnes }
 import ./app { App }
 import ./chart { Band, Plot, Years }
+import ./columns { Columns }
 import ./forecast { Forecast, YoungClass }
 import ./game { Game }
 import ./ink
@@ -12,10 +13,9 @@ import ./page_parts { handle_quota_keys, stock_facts }
 import ./scientist { Estimate }
 import ./world { Quota }
 
-const name_width = 10
-
-// Each has room for a space and its largest figure.
-const widths = [8, 9, 10, 20, 8, 6, 5]
+// Each column has room for a space and its largest figure.
+const option_columns = Columns { name_width: 10, widths: [8, 9, 10, 20, 8, 6, 5] }
+const young_columns = Columns { name_width: 7, widths: [8, 18] }
 
 pub fn show(edit app: App) {
   mine = app.game.forecast(app.game.quota, app.game.seasons_ahead())
@@ -65,16 +65,12 @@ fn legend() {
 
 fn young_panel(classes: [YoungClass]) {
   ui.panel("Fish too young to spawn", height: :fill, padding: (1, 0), () => {
-    young_line("Hatched", "Likely", "90% range", ink.strong)
+    ui.label(young_columns.row("Hatched", ["Likely", "90% range"]), style: ink.strong)
     for class in classes {
       range = "{fish(class.low)}–{fish(class.high)}"
-      young_line("{class.year}", fish(class.best), range, ink.plain)
+      ui.label(young_columns.row("{class.year}", [fish(class.best), range]))
     }
   })
-}
-
-fn young_line(year: Str, likely: Str, range: Str, style: Style) {
-  ui.label("{year.pad_end(7)}{likely.pad_start(8)}{range.pad_start(18)}", style: style)
 }
 
 fn options_panel(game: Game, mine: Forecast) {
@@ -82,8 +78,8 @@ fn options_panel(game: Game, mine: Forecast) {
   title = "If each quota is held for {seasons.with_noun("season", "seasons")}, "
     + "to the spring of {year + seasons}"
   ui.panel(title, padding: (1, 0), () => {
-    line("", ["", "Landings", "Adults", "", "Danger", "Boats", "Town"], ink.strong)
-    line(
+    option_line("", ["", "Landings", "Adults", "", "Danger", "Boats", "Town"], ink.strong)
+    option_line(
       "",
       ["Quota", "in {year}", "in {year + seasons}", "90% range", "by then", "then", "dies"],
       ink.strong,
@@ -96,10 +92,10 @@ fn options_panel(game: Game, mine: Forecast) {
     ]
 
     for (name, quota) in options {
-      line(name, cells(quota, game.forecast(quota, seasons)), ink.plain)
+      option_line(name, cells(quota, game.forecast(quota, seasons)), ink.plain)
     }
 
-    line("Your quota", cells(game.quota, mine), ink.key)
+    option_line("Your quota", cells(game.quota, mine), ink.key)
     ui.label(
       "Likely figures, with fish in tonnes. Danger is any spring under {tonnes(danger_tonnes)}.",
       style: ink.faint,
@@ -120,8 +116,6 @@ fn cells(quota: Quota, found: Forecast) -> List<Text> {
   ]
 }
 
-fn line(name: Str, cells: [Text], style: Style) {
-  var text = name.pad_end(name_width)
-  for at, cell in cells { text.add(cell.pad_start(widths[at])) }
-  ui.label(text, style: style)
+fn option_line(name: Str, figures: [Text], style: Style) {
+  ui.label(option_columns.row(name, figures), style: style)
 }

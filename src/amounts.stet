@@ -32,9 +32,17 @@ pub fn width(low: Size, high: Size) -> Int {
   rounded(high) - rounded(low)
 }
 
-pub fn tonnes(amount: Size) -> Text { "{rounded(amount).with_commas()} t" }
+// Rounded, and with no unit.
+pub fn bare(amount: Size) -> Text { rounded(amount).with_commas() }
 
-pub fn range(low: Size, high: Size) -> Text { "{tonnes(low).trim_suffix(" t")}–{tonnes(high)}" }
+pub fn bare_range(low: Size, high: Size) -> Text { "{bare(low)}–{bare(high)}" }
+
+pub fn tonnes(amount: Size) -> Text { "{bare(amount)} t" }
+
+pub fn range(low: Size, high: Size) -> Text { "{bare_range(low, high)} t" }
+
+// For an amount that rounding would make wrong.
+pub fn exact_tonnes(amount: Size) -> Text { "{amount.with_commas()} t" }
 
 // To a tenth of a million, or in full if it's less than that.
 pub fn millions(amount: Int) -> Text {
@@ -44,7 +52,7 @@ pub fn millions(amount: Int) -> Text {
 
 // A number of fish that's only roughly known.
 pub fn fish(count: Size) -> Text {
-  if rounded(count) < 1_000_000 { return rounded(count).with_commas() }
+  if rounded(count) < 1_000_000 { return bare(count) }
   if count < 10_000_000 { return millions(count) }
   "{((count + 500_000) / 1_000_000).with_commas()}M"
 }
@@ -56,6 +64,8 @@ expect [61, 104, 155, 232, 994, 995, 1250, 447_499].map(amount => tonnes(amount)
 
 expect range(155, 232) == "160–230 t"
 expect range(9000, 20_400) == "9,000–20,000 t"
+expect bare_range(9000, 20_400) == "9,000–20,000"
+expect exact_tonnes(10_600) == "10,600 t"
 expect width(311_795, 666_441) == 354_000
 expect width(9440, 20_400) == 10_600
 expect rounded_within(139_885, 354_000) == 140_000

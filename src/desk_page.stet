@@ -2,7 +2,7 @@
 import extra/term_ui as ui
 import extra/tui { Frame, Run, Style }
 import ./advice { danger_tonnes }
-import ./amounts { millions, tonnes }
+import ./amounts { exact_tonnes, millions, tonnes }
 import ./app { App }
 import ./calendar
 import ./chart { Band, Plot, Years }
@@ -128,8 +128,11 @@ fn offer(fishery: Fishery, name: Str, research: Research) {
 fn sonar_worth(game: Game) {
   ui.column(height: :fixed(2), () => {
     if game.range_widths() is some(widths) {
-      fact("Range", "{widths.now.with_commas()} t wide")
-      fact("With sonar", "~{widths.with_sonar.with_commas()} t", ink.sonar)
+      // These mustn't be rounded again. The player can check the first against the range as it's
+      // written, and 9,400–20,000 t is 10,600 t wide. The second is already rounded to stay within
+      // it.
+      fact("Range", "{exact_tonnes(widths.now)} wide")
+      fact("With sonar", "~{exact_tonnes(widths.with_sonar)}", ink.sonar)
     }
   })
 }
@@ -181,7 +184,7 @@ fn report(source: Str, words: Str, style: Style = ink.plain) {
 
 fn quota_line(game: Game) {
   ui.row(gap: 2, padding: (1, 0), () => {
-    ui.label("Quota {"{game.quota.with_commas()} t".pad_start(9)}", style: ink.key)
+    ui.label("Quota {exact_tonnes(game.quota).pad_start(9)}", style: ink.key)
     ui.progress_bar(game.quota, max_quota, style: ink.warning)
     ui.label(
       "Landed {tonnes(game.last_season().landed)}; skippers want {tonnes(game.skippers_quota())}",

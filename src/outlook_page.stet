@@ -2,7 +2,7 @@
 import extra/term_ui as ui
 import extra/tui { Frame, Run, Style }
 import ./advice { danger_tonnes }
-import ./amounts { fish, rounded, tonnes }
+import ./amounts { bare, bare_range, fish, tonnes }
 import ./app { App }
 import ./chart { Band, Plot, Years }
 import ./columns { Columns }
@@ -107,9 +107,9 @@ fn cells(quota: Quota, found: Forecast) -> List<Text> {
   stock = found.stocks[found.stocks.size - 1]
   [
     quota.with_commas(),
-    rounded(found.landings).with_commas(),
-    rounded(stock.best).with_commas(),
-    amounts.range(stock.low, stock.high).trim_suffix(" t"),
+    bare(found.landings),
+    bare(stock.best),
+    bare_range(stock.low, stock.high),
     "{found.danger}%",
     "{found.boats}",
     "{found.town_dies}%",

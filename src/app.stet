@@ -1,5 +1,5 @@
 // The state of the interface, and what the player can do to it.
-import ./attempt { Adviser, Attempt }
+import ./attempt { AdvisedTerms, Attempt }
 import ./fishery { Refusal, Research }
 import ./game { Game, differ_only_in_quota }
 import ./sea { Sea }
@@ -17,8 +17,6 @@ pub table Page | title: Str {
 
 pub type Dialog = briefing | quit | new_sea
 
-pub data Entry { name: Text, attempt: Attempt }
-
 pub data App {
   game: Game,
   page: Page = :desk,
@@ -27,10 +25,11 @@ pub data App {
   dialog: Dialog? = :briefing,
   // How far the cursor on the ending's chart is from the last spring.
   years_back: Size = 0,
-  // The finished attempts at this sea: the advisers', and then the player's, latest first. So
-  // the latest is always near the top of Compare's table, where that opens.
-  entries: List<Entry> = [],
-  // The one of those that's drawn beside the player's latest.
+  // The player's finished terms at this sea, in the order that they were played.
+  attempts: List<Attempt> = [],
+  // None until the first of those has ended.
+  advised: AdvisedTerms? = none,
+  // The row of Compare's table that's drawn beside the player's latest attempt.
   compared: Size = 0,
 }
 
@@ -112,7 +111,7 @@ pub fn App.advance(edit self) {
     and season.landed <= season.quota == old @game.quota
 
   // The advisers' terms show what's in this sea, so they wait for the end of the player's.
-  claim @game.fishery.is_over() or @entries == old @entries
+  claim @game.fishery.is_over() or (@advised == old @advised and @attempts == old @attempts)
 
   @notice.clear()
   @game.advance()
@@ -120,30 +119,31 @@ pub fn App.advance(edit self) {
 }
 
 fn App.end_term(edit self, take finished: Attempt) {
-  if @entries.is_empty() {
-    @entries = Adviser.all.map(adviser => Entry {
-      name: "The {adviser.name}",
-      attempt: attempt.as_advised(@game.fishery.sea, adviser),
-    })
+  if @advised is none {
+    @advised = AdvisedTerms {
+      scientist: attempt.as_advised(@game.fishery.sea, :scientist),
+      skippers: attempt.as_advised(@game.fishery.sea, :skippers),
+    }
   }
 
-  name = "Your attempt {@attempt_count() + 1}"
-  @entries.insert(Adviser.all.size, Entry { name, attempt: finished })
+  @attempts.push(finished)
   @page = :truth
 }
 
-// How many terms the player has finished at this sea.
-pub fn App.attempt_count(self) -> Size { max(@entries.size - Adviser.all.size, 0) }
+pub fn App.latest_attempt(self) -> read Attempt { @attempts.last() else panic("a term has ended") }
 
-pub fn App.latest_entry(self) -> read Entry {
-  @entries.get(Adviser.all.size) else panic("a term has ended")
-}
+pub fn App.advised_terms(self) -> read AdvisedTerms { @advised else panic("a term has ended") }
 
 // Starts the same sea again, and keeps the earlier attempts to compare with.
 pub fn App.replay(edit self) {
   claim identical(@game, Game.new(old @game.fishery.sea))
 
-  self = App { game: Game.new(@game.fishery.sea), dialog: none, entries: @entries }
+  self = App {
+    game: Game.new(@game.fishery.sea),
+    dialog: none,
+    attempts: @attempts,
+    advised: @advised,
+  }
 }
 
 pub fn App.start_sea(edit self, sea: Sea) { self = App { game: Game.new(sea), dialog: none } }

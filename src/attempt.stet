@@ -35,6 +35,9 @@ pub fn Attempt.final_adults(self) -> Tonnes { @adults[@adults.size - 1] }
 
 pub type Adviser = scientist | skippers
 
+// The term that each adviser would have had at one sea.
+pub data AdvisedTerms { scientist: Attempt, skippers: Attempt }
+
 // Plays a sea as this adviser would, knowing no more than a player does.
 pub fn as_advised(sea: Sea, adviser: Adviser) -> Attempt {
   var game = Game.new(sea)

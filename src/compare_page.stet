@@ -3,7 +3,7 @@ import extra/term_ui as ui
 import extra/tui { Frame, Run }
 import ./advice { danger_tonnes }
 import ./amounts { tonnes }
-import ./app { App, Entry }
+import ./app { App }
 import ./attempt { Attempt }
 import ./calendar
 import ./chart { Plot, Years }
@@ -18,9 +18,13 @@ const columns = [
   ui.TableColumn { title: "Score", width: :fixed(6), align: :right },
 ]
 
+// A row of the table.
+data Entry { name: Text, attempt: Attempt }
+
 pub fn show(edit app: App) {
-  latest = app.latest_entry()
-  chosen = app.entries[app.compared]
+  entries = entries_of(app)
+  latest = players_entry(app, number: app.attempts.size)
+  chosen = entries[app.compared]
   ui.panel("The true stock under each manager, in thousands of tonnes", height: :fill, () => {
     ui.canvas((edit frame) => draw_pair(edit frame, latest.attempt, chosen.attempt))
     ui.styled_text([
@@ -30,12 +34,29 @@ pub fn show(edit app: App) {
   })
 
   ui.panel("Same sea, same luck", height: :fixed(8), padding: (1, 0), () => {
-    compared = ui.table_list("attempts", columns, app.entries.size, app.compared, (row, column) => {
-      ui.label(cells(app.entries[row])[column], align: columns[column].align)
+    compared = ui.table_list("attempts", columns, entries.size, app.compared, (row, column) => {
+      ui.label(cells(entries[row])[column], align: columns[column].align)
     })
 
     app.compared = compared
   })
+}
+
+// The player's attempts go latest first, so that the latest is in view when the page opens.
+fn entries_of(app: App) -> List<Entry> {
+  advised = app.advised_terms()
+  var entries: List<Entry> = [
+    Entry { name: "The scientist", attempt: advised.scientist },
+    Entry { name: "The skippers", attempt: advised.skippers },
+  ]
+
+  for number in reverse 1..=app.attempts.size { entries.push(players_entry(app, number)) }
+  entries
+}
+
+// The first attempt is number 1.
+fn players_entry(app: App, number: Int) -> Entry {
+  Entry { name: "Your attempt {number}", attempt: app.attempts[number - 1] }
 }
 
 fn cells(entry: Entry) -> List<Text> {

@@ -4,7 +4,6 @@ import extra/tui { Frame, Run }
 import ./advice { danger_tonnes }
 import ./amounts { tonnes }
 import ./app { App }
-import ./attempt { Adviser }
 import ./biology { Tonnes }
 import ./calendar { first_logged }
 import ./chart { Band, Plot, Years }
@@ -14,7 +13,7 @@ import ./score
 import ./town { Town, full_fleet }
 
 pub fn show(edit app: App) {
-  attempt = app.latest_entry().attempt
+  attempt = app.latest_attempt()
   estimates = app.game.estimates
   at = estimates.size - 1 - app.years_back
   ui.panel("What was really in the sea, in thousands of tonnes of adults", height: :fill, () => {
@@ -40,7 +39,7 @@ pub fn show(edit app: App) {
         + "{foreseen.with_noun("spring", "springs")} of {forecasts.size}."
     )
     marks = attempt.score
-    par = app.entries[Int(Adviser.scientist)].attempt.score.total()
+    par = app.advised_terms().scientist.score.total()
     ui.label(
       "Score {marks.total()}: sea {marks.sea}% × town {marks.town}%. The scientist would have scored {par}.",
       style: ink.key,

@@ -176,7 +176,7 @@ fn quit_dialog(edit app: App) {
 
 fn new_sea_dialog(edit app: App) {
   ui.dialog("new sea", "Start a new sea?", width: :fixed(56), gap: 1, () => {
-    attempts = app.attempt_count().with_noun("attempt", "attempts")
+    attempts = app.attempts.size.with_noun("attempt", "attempts")
     ui.text(" Your {attempts} at sea {app.game.fishery.sea} will be forgotten.")
     key_line([("y", "new sea"), ("n", "keep this one")])
     if ui.is_pressed(:char('y')) { app.start_sea(any_sea()) }

@@ -131,7 +131,7 @@ test "n and y start another sea with nothing to compare, but only after an endin
   player.finish_at(closure)
   expect player.press("n").contains("Your 1 attempt at sea 1 ")
   expect player.press("y").contains("Sea 42 · 1961")
-  expect player.app.entries.is_empty()
+  expect player.app.attempts.is_empty() and player.app.advised is none
 }
 
 test "n asks before it forgets my attempts at a sea" {
@@ -161,7 +161,8 @@ test "no one key or click, on any page, leaves the sea or forgets an attempt" {
     var player = copy before
     player.session.send_event(input)
     _ = player.screen()
-    expect player.app.game.fishery.sea == 1 and player.app.entries == before.app.entries
+    expect player.app.game.fishery.sea == 1
+    expect player.app.attempts == before.app.attempts and player.app.advised == before.app.advised
   }
 }
 

@@ -4,12 +4,13 @@ import extra/tui { Frame, Run }
 import ./advice { danger_tonnes }
 import ./amounts { tonnes }
 import ./app { App }
+import ./attempt { Attempt }
 import ./biology { Tonnes }
 import ./calendar { first_logged }
 import ./chart { Band, Plot, Years }
 import ./ink
 import ./scientist { Estimate }
-import ./score
+import ./score { Score }
 import ./town { Town, full_fleet }
 
 pub fn show(edit app: App) {
@@ -23,27 +24,9 @@ pub fn show(edit app: App) {
   })
 
   ui.column(padding: (1, 0), () => {
-    ui.text(verdict(attempt.final_adults(), attempt.town), style: ink.strong)
-    ui.label(
-      "In {attempt.seasons.with_noun("season", "seasons")} you landed {tonnes(attempt.landed)}, "
-        + "and kept {attempt.town.boats} of {full_fleet} boats."
-    )
-    ui.label(
-      "The truth was inside the scientist's range in {hits(attempt.adults, estimates)} springs "
-        + "of {estimates.size}."
-    )
-    forecasts = app.game.forecasts
-    foreseen = hits(attempt.adults.last_items(forecasts.size), forecasts)
-    ui.label(
-      "It was inside the range forecast the year before in "
-        + "{foreseen.with_noun("spring", "springs")} of {forecasts.size}."
-    )
-    marks = attempt.score
-    par = app.advised_terms().scientist.score.total()
-    ui.label(
-      "Score {marks.total()}: sea {marks.sea}% × town {marks.town}%. The scientist would have scored {par}.",
-      style: ink.key,
-    )
+    outcome_lines(attempt)
+    hit_lines(attempt.adults, estimates, app.game.forecasts)
+    score_line(attempt.score, par: app.advised_terms().scientist.score)
   })
 
   if ui.is_pressed(:left) { app.look_back(1) }
@@ -89,6 +72,35 @@ fn year_lines(year: Int, adults: Tonnes, estimate: Estimate) {
   )
   ui.label(
     "   In {year} the truth was {place_of(adults, estimate).name} the range, by the unrounded figures."
+  )
+}
+
+fn outcome_lines(attempt: Attempt) {
+  ui.text(verdict(attempt.final_adults(), attempt.town), style: ink.strong)
+  ui.label(
+    "In {attempt.seasons.with_noun("season", "seasons")} you landed {tonnes(attempt.landed)}, "
+      + "and kept {attempt.town.boats} of {full_fleet} boats."
+  )
+}
+
+// Every spring has an estimate, but only those after the player's seasons were forecast.
+fn hit_lines(adults: [Tonnes], estimates: [Estimate], forecasts: [Estimate]) {
+  ui.label(
+    "The truth was inside the scientist's range in {hits(adults, estimates)} springs "
+      + "of {estimates.size}."
+  )
+  foreseen = hits(adults.last_items(forecasts.size), forecasts)
+  ui.label(
+    "It was inside the range forecast the year before in "
+      + "{foreseen.with_noun("spring", "springs")} of {forecasts.size}."
+  )
+}
+
+fn score_line(marks: Score, par: Score) {
+  ui.label(
+    "Score {marks.total()}: sea {marks.sea}% × town {marks.town}%. "
+      + "The scientist would have scored {par.total()}.",
+    style: ink.key,
   )
 }
 

@@ -166,20 +166,42 @@ fn briefing_dialog(edit app: App) {
 }
 
 fn quit_dialog(edit app: App) {
-  ui.dialog("quit", "Resign?", gap: 1, () => {
-    ui.text(" This term won't be saved.")
-    key_line([("y", "quit"), ("n", "keep playing")])
-    if ui.is_pressed(:char('y')) { ui.quit() }
-    if ui.is_pressed(:char('n')) or ui.is_pressed(:escape) { app.dialog = none }
-  })
+  question = Question {
+    title: "Resign?",
+    warning: "This term won't be saved.",
+    yes: "quit",
+    no: "keep playing",
+    width: 50,
+  }
+
+  if ask(edit app, question) { ui.quit() }
 }
 
 fn new_sea_dialog(edit app: App) {
-  ui.dialog("new sea", "Start a new sea?", width: :fixed(56), gap: 1, () => {
-    attempts = app.attempts.size.with_noun("attempt", "attempts")
-    ui.text(" Your {attempts} at sea {app.game.fishery.sea} will be forgotten.")
-    key_line([("y", "new sea"), ("n", "keep this one")])
-    if ui.is_pressed(:char('y')) { app.start_sea(any_sea()) }
+  attempts = app.attempts.size.with_noun("attempt", "attempts")
+  question = Question {
+    title: "Start a new sea?",
+    warning: "Your {attempts} at sea {app.game.fishery.sea} will be forgotten.",
+    yes: "new sea",
+    no: "keep this one",
+    width: 56,
+  }
+
+  if ask(edit app, question) { app.start_sea(any_sea()) }
+}
+
+// `yes` and `no` say what each answer does.
+data Question { title: Str, warning: Text, yes: Str, no: Str, width: Size }
+
+// Shows the question in a dialog, and returns true when y is pressed. n or Esc closes it.
+fn ask(edit app: App, question: Question) -> Bool {
+  var is_agreed = false
+  ui.dialog(question.title, question.title, width: :fixed(question.width), gap: 1, () => {
+    ui.text(" {question.warning}")
+    key_line([("y", question.yes), ("n", question.no)])
+    is_agreed = ui.is_pressed(:char('y'))
     if ui.is_pressed(:char('n')) or ui.is_pressed(:escape) { app.dialog = none }
   })
+
+  is_agreed
 }

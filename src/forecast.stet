@@ -5,8 +5,9 @@ import ./advice { danger_tonnes }
 import ./biology { Percent, Tonnes, adult_age }
 import ./guess { Guess }
 import ./logbook { Spring }
-import ./scientist { Estimate, percentiles }
+import ./scientist { Estimate }
 import ./sea { Luck }
+import ./statistics { percentiles }
 import ./town { Boats, Town }
 import ./world { Quota, catch_rate }
 
@@ -62,7 +63,7 @@ pub fn of_quota(
     }
 
     if year == spring.year {
-      landings = median(futures.map(future => Int(future.guess.landed())))
+      landings = percentiles(futures.map(future => Int(future.guess.landed()))).median
     }
 
     stocks.push(Estimate.of(futures.map(future => Int(future.guess.adults()))))
@@ -72,7 +73,7 @@ pub fn of_quota(
     landings,
     stocks,
     danger: chance(futures.count(future => future.has_met_danger), futures.size),
-    boats: median(futures.map(future => Int(future.boats()))),
+    boats: percentiles(futures.map(future => Int(future.boats()))).median,
     town_dies: chance(futures.count(future => not future.town.is_alive()), futures.size),
   }
 }
@@ -84,14 +85,12 @@ pub data YoungClass { year: Int, low: Size, best: Size, high: Size }
 pub fn young_classes(guesses: [Guess], year: Int) -> List<YoungClass> uses nothing {
   var classes = List<YoungClass>()
   for age in reverse 1..adult_age {
-    (low, best, high) = percentiles(guesses.map(guess => guess.fish_aged(age)))
-    classes.push(YoungClass { year: year - age, low, best, high })
+    fish = percentiles(guesses.map(guess => guess.fish_aged(age)))
+    classes.push(YoungClass { year: year - age, low: fish.low, best: fish.median, high: fish.high })
   }
 
   classes
 }
-
-fn median(take values: List<Int>) -> Int { percentiles(values).1 }
 
 // To the nearest percent, except that 0 and 100 are kept for none and all.
 fn chance(count: Size, total: Size) -> Percent {

@@ -1,4 +1,4 @@
-// The staff scientist, who estimates the stock from the logbook and recommends a quota.
+// The staff scientist, who estimates the stock from the logbook. The advice is in advice.stet.
 //
 // The method is a particle filter. The scientist keeps many guesses at the stock, and each spring
 // copies those that explain the evidence and drops those that don't. The spread of the survivors is
@@ -7,6 +7,7 @@ import random { Rng }
 import ./biology { Tonnes }
 import ./guess { Guess }
 import ./logbook { Logbook, Spring, Year }
+import ./statistics { percentiles, running_weights, weights_of }
 
 pub const guess_count = 2000
 
@@ -75,13 +76,6 @@ fn revised(
   survivors(tried, fits)
 }
 
-// Each guess's likelihood, as a fraction of the best one's.
-fn weights_of(fits: [F64]) -> List<F64> {
-  best_fit = fits.max_by(fit => fit) else panic("there are guesses")
-  if not best_fit.is_finite() { panic("no reading rules out every guess") }
-  fits.map(fit => (fit - best_fit).exp())
-}
-
 // This counts by the effective sample size, in which a guess with little weight counts for little.
 fn would_enough_survive(fits: [F64]) -> Bool {
   var total = 0.0, squares = 0.0
@@ -91,17 +85,6 @@ fn would_enough_survive(fits: [F64]) -> Bool {
   }
 
   total * total / squares >= min_survivors
-}
-
-// For each guess, its weight and that of all those before it.
-pub fn running_weights(fits: [F64]) -> List<F64> {
-  var total = 0.0, totals = List<F64>()
-  for weight in weights_of(fits) {
-    total += weight
-    totals.push(total)
-  }
-
-  totals
 }
 
 // Returns a full set of guesses, with each of these copied in proportion to its likelihood.
@@ -115,13 +98,6 @@ fn survivors(tried: [Guess], fits: [F64]) -> List<Guess> {
 
 // Sums up these equally likely stocks.
 pub fn Estimate.of(take stocks: List<Int>) -> Estimate {
-  (low, best, high) = percentiles(stocks)
-  Estimate { low, best, high }
-}
-
-// The 5th percentile, the median and the 95th.
-pub fn percentiles(take values: List<Int>) -> (Int, Int, Int) {
-  values.sort_by_int(value => value)
-  tail = values.size / 20
-  (values[tail], values[values.size / 2], values[values.size - 1 - tail])
+  found = percentiles(stocks)
+  Estimate { low: found.low, best: found.median, high: found.high }
 }

@@ -4,7 +4,8 @@ import random
 import ./amounts
 import ./guess { Guess, fit_to_reading }
 import ./logbook { false_echo_tonnes }
-import ./scientist { Estimate, imagination_seed, running_weights }
+import ./scientist { Estimate, imagination_seed }
+import ./statistics { running_weights }
 import ./weather { Weather }
 
 // A reading is imagined for every guess, and this many are tried, evenly spaced in their order.

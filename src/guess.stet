@@ -123,25 +123,33 @@ pub fn Guess.fit_to_spring(self, spring: Spring) -> F64 {
   fit
 }
 
-// The same for the landings of the year that it's about to live through. A guess that would yield
-// more or less than the fleet landed is also scaled to yield just that.
-pub fn Guess.match_landings(edit self, year: Year) -> F64 {
+// What the guess has to be scaled by to yield just what the fleet landed, in the year that it's
+// about to live through. Returns none if the fish didn't run out and the guess has enough of them.
+pub fn Guess.scale_for_landings(self, year: Year) -> F64? {
   // The extra tonne keeps an empty sea from dividing by zero.
   landed = F64(year.season.landed) + 1.0
   findable = max_share * tonnes(@nettable()) + 1.0
-  if findable >= landed and not year.ran_out_of_fish() { return 0.0 }
+  if findable >= landed and not year.ran_out_of_fish() { return none }
+  landed / findable
+}
 
-  for edit count in @fish { count *= landed / findable }
-  fit_to_reading(
-    landed,
-    findable,
-    if year.ran_out_of_fish() { run_out_error } else { enough_error },
-  )
+pub fn Guess.scale_by(edit self, scale: F64) {
+  for edit count in @fish { count *= scale }
+}
+
+// How well a guess that needs this scale explains the year's landings, as the logarithm of their
+// likelihood.
+pub fn fit_to_landings(scale: F64, year: Year) -> F64 {
+  fit_to_ratio(scale, if year.ran_out_of_fish() { run_out_error } else { enough_error })
 }
 
 pub fn fit_to_reading(reading: F64, expected: F64, error: F64) -> F64 {
-  -0.5 * ((reading / expected).ln() / error).powi(2)
+  fit_to_ratio(reading / expected, error)
 }
+
+// The ratio is of what was found to what was expected. `error` is the standard deviation of its
+// logarithm.
+fn fit_to_ratio(ratio: F64, error: F64) -> F64 { -0.5 * (ratio.ln() / error).powi(2) }
 
 fn Guess.fit_to_ages(self, ages: Ages) -> F64 {
   var total = 1.0, fit = 0.0

@@ -5,7 +5,7 @@
 // the uncertainty.
 import random { Rng }
 import ./biology { Tonnes }
-import ./guess { Guess }
+import ./guess { Guess, fit_to_landings }
 import ./logbook { Logbook, Spring, Year }
 import ./statistics { percentiles, running_weights, weights_of }
 
@@ -57,7 +57,13 @@ fn revised(
       guess.blur(edit rng)
       var next = copy guess, fit = 0.0
       if last_year is some(year) {
-        fit = next.match_landings(year)
+        // This has to come before live_through, which takes the catch and ages the fish. The
+        // landings tell of the fish that were there before the season.
+        if next.scale_for_landings(year) is some(scale) {
+          fit = fit_to_landings(scale, year)
+          next.scale_by(scale)
+        }
+
         next.live_through(year, edit rng)
       }
 

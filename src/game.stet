@@ -19,7 +19,7 @@ pub type Game {
   // What the scientist thinks may be in the sea this spring. Forecasts start from these.
   guesses: List<Guess>,
   // For each of the player's seasons, the next spring's stock as forecast when the quota was set.
-  pub readonly forecasts: List<Estimate> = [],
+  pub readonly forecasts: List<Estimate>,
   pub quota: Quota,
 }
   // The estimates and guesses come from the logbook alone, and are never behind it.
@@ -31,8 +31,14 @@ pub fn Game.new(sea: Sea) -> Game {
   claim identical(result.fishery, Fishery.new(sea))
 
   fishery = Fishery.new(sea)
+  quota = last_season_of(fishery).quota
+  Game.assessed(fishery, quota, forecasts: [])
+}
+
+// The scientist goes through the whole logbook afresh, whenever anything is added to it.
+fn Game.assessed(take fishery: Fishery, quota: Quota, take forecasts: List<Estimate>) -> Game {
   Assessment { estimates, guesses } = scientist.assess(fishery.logbook)
-  Game { fishery, estimates, guesses, quota: last_season_of(fishery).quota }
+  Game { fishery, estimates, guesses, forecasts, quota }
 }
 
 fn last_season_of(fishery: Fishery) -> Season {
@@ -130,8 +136,7 @@ pub fn Game.buy(edit self, research: Research) {
   }
 
   @fishery.buy(research)
-  Assessment { estimates, guesses } = scientist.assess(@fishery.logbook)
-  (@estimates, @guesses) = (estimates, guesses)
+  self = Game.assessed(@fishery, @quota, @forecasts)
 }
 
 pub fn Game.advance(edit self) {
@@ -143,6 +148,5 @@ pub fn Game.advance(edit self) {
 
   @forecasts.push(@forecast(@quota, 1).stocks[0])
   @fishery.advance(@quota)
-  Assessment { estimates, guesses } = scientist.assess(@fishery.logbook)
-  (@estimates, @guesses) = (estimates, guesses)
+  self = Game.assessed(@fishery, @quota, @forecasts)
 }

@@ -51,7 +51,7 @@ Run `tmp/main --sea 7`, and press these keys in turn.
 These rules hold on every sea, however you play. "The evidence" means the logbook, with any ages that have been read.
 
 **The sea and the town**
-- The fish add up. In each year class, those that hatched equal those that were caught, have died or still swim. A class only loses fish, and just as many die as the handbook's rate and that winter call for.
+- The fish add up. In each year class, those that hatched equal those that were caught, have died or still swim. A class only loses fish. Of those that aren't caught, just as many die as the handbook's rate and that winter call for.
 - The fleet never lands more than your quota. The logbook's landings are the weight of the fish that were taken, rounded up to a tonne.
 - A sea's luck doesn't depend on your choices. The weather, the price, the surveys, the catch rate and the age sample come from that year's luck and the real fish. Next year's fish and town follow from this year's, your quota and that luck. Research changes neither, and a replay starts the same sea afresh.
 - Boats never come back. Some leave just when savings and sales can't cover the upkeep, and landing more never costs a boat in that season.

@@ -19,7 +19,7 @@ const columns = [
 ]
 
 // A row of the table.
-data Entry { name: Text, attempt: Attempt }
+data Entry { name: Text, attempt: read Attempt }
 
 pub fn show(edit app: App) {
   entries = entries_of(app)
@@ -33,13 +33,14 @@ pub fn show(edit app: App) {
     ])
   })
 
+  var compared = app.compared
   ui.panel("Same sea, same luck", height: :fixed(8), padding: (1, 0), () => {
-    compared = ui.table_list("attempts", columns, entries.size, app.compared, (row, column) => {
+    compared = ui.table_list("attempts", columns, entries.size, compared, (row, column) => {
       ui.label(cells(entries[row])[column], align: columns[column].align)
     })
-
-    app.compared = compared
   })
+
+  app.compared = compared
 }
 
 // The player's attempts go latest first, so that the latest is in view when the page opens.

@@ -129,8 +129,7 @@ fn sonar_worth(game: Game) {
   ui.column(height: :fixed(2), () => {
     if game.range_widths() is some(widths) {
       // These mustn't be rounded again. The player can check the first against the range as it's
-      // written, and 9,400–20,000 t is 10,600 t wide. The second is already rounded to stay within
-      // it.
+      // written, and 9,400–20,000 t is 10,600 t wide. The second comes already rounded.
       fact("Range", "{exact_tonnes(widths.now)} wide")
       fact("With sonar", "~{exact_tonnes(widths.with_sonar)}", ink.sonar)
     }

@@ -27,8 +27,7 @@ pub fn show(edit app: App) {
     })
 
     ui.column(width: :fixed(37), () => {
-      ui.panel("Next spring, at your quota", padding: (1, 0), () => { stock_facts(mine.stocks[0]) })
-
+      ui.panel("Next spring, at your quota", padding: (1, 0), () => stock_facts(mine.stocks[0]))
       young_panel(app.game.young_classes())
     })
   })

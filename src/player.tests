@@ -27,6 +27,11 @@ pub const largest_quota: Quota = 150_000
 
 pub data Player { app: App, session: ui.Session }
 
+// Someone who has just started the program, at 80 by 24.
+pub fn Player.at_briefing(sea: Sea) -> Player {
+  Player { app: App.new(sea), session: ui.Session.new((80, 24)) }
+}
+
 // Someone at a terminal who has read the briefing.
 pub fn Player.new(size: (Int, Int) = (80, 24), sea: Sea = 1) -> Player {
   var player = Player { app: App { ..App.new(sea), dialog: none }, session: ui.Session.new(size) }

@@ -1,11 +1,9 @@
-import extra/term_ui as ui
-import ./app { App }
 import ./player { Player, enter, escape }
 import ./screen_reader { has_line, side_panel_lines }
 
 test "the example in README.md runs as shown" {
   set_time_limit(120s)
-  var player = Player { app: App.new(7), session: ui.Session.new((80, 24)) }
+  var player = Player.at_briefing(sea: 7)
   expect player.screen().contains("take office")
   expect side_panel_lines(player.press(enter))[..2]
     == ["Adult stock 455,000 t", "90% 312,000–666,000 t"]

@@ -72,7 +72,7 @@ test "r and n do nothing on the ending's other pages, and Esc goes back to the T
 }
 
 test "Esc closes the briefing and the question about quitting, and Tab goes round either way" {
-  var player = Player { app: App.new(77), session: ui.Session.new((80, 24)) }
+  var player = Player.at_briefing(sea: 77)
   expect player.screen().contains("the fishery is yours")
   desk = player.press(escape)
   expect desk.contains("1961 (1 of 25)") and desk.contains("Advised quota")
@@ -110,7 +110,7 @@ test "a replay hides the earlier endings until it's over" {
 // The dialogs
 
 test "a game opens with a briefing, and the Enter that closes it doesn't fish a year" {
-  var player = Player { app: App.new(1), session: ui.Session.new((80, 24)) }
+  var player = Player.at_briefing(sea: 1)
   expect player.screen().contains("the fishery is yours")
   expect not player.press(enter).contains("the fishery is yours")
     and player.app.game.fishery.year() == 1961
